@@ -1,0 +1,19 @@
+# Notes
+
+## Open questions
+SPEC.md is a brief, so these were decided without the owner.
+- **Which way is bad input corrected?** Downward. If entering later would leave sooner, a courier could wait and do that, so the earlier time is cut to the wait plus the later time. Raising the later times instead would spread one bad reading over the hours after it.
+- **What is the tolerance measured in?** Whole seconds for each street, and not a percentage. It doesn't bound a route's total: errors add up, and one second can decide whether a courier gets into a street before it closes.
+- **What does "closed" forbid?** Entering. A courier waits until the street opens, and one who is already in it drives on.
+- **Which "original" is a route compared with?** The table as it was given. If a street on the route needed correcting, the total by the corrected table is shown too.
+
+## Rules that must always hold
+1. Entering a street later never means leaving it earlier: at any second, across midnight and across a closure, in the corrected table and in the packed file.
+2. Every correction is reported before the file is written, and no time is changed that didn't have to be.
+3. Every stored time is within the tolerance of the corrected table.
+4. A street is closed in the file exactly when it's closed in the table.
+5. Every street of the table is in the file, under its own name.
+6. A damaged file is refused, and a pack that fails never leaves half a file.
+
+## Other rules
+- Every day is the same, so 00:00 follows 23:45.
