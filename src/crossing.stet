@@ -1,0 +1,147 @@
+// Times a street or a route from any second. Times count seconds from the midnight before setting
+// off, so they go on past 24:00.
+import ./day { Day, in_order, quarter_seconds, quarters, wait_between }
+
+// A courier who finds the street closed waits, and so enters after arriving.
+pub data Crossing { arrive: Int, enter: Int, leave: Int }
+
+// The street at this position in the route never opens.
+pub data NeverOpen { position: Size }
+
+pub fn cross_all(route: [Day], start: Int) -> List<Crossing> {
+  require start >= 0
+  claim if succeeds { result.size == route.size }
+  claim if succeeds {
+    every i in 0..route.size {
+      arrive = if i == 0 { start } else { result[i - 1].leave }
+      arrive >= 0 and cross(route[i], arrive) == result[i]
+    }
+  }
+
+  var crossings = List<Crossing>(), now = start
+  for position, street in route {
+    crossing = cross(street, now) else fail NeverOpen { position }
+    crossings.push(crossing)
+    now = crossing.leave
+  }
+
+  crossings
+}
+
+// Returns none if the street is closed all day. The travel time runs in a straight line from one
+// open quarter's start to the next one's, since a step down would let a later entry leave earlier.
+pub fn cross(street: Day, arrive: Int) -> Crossing? {
+  require arrive >= 0
+  claim (result is none) == every q in 0..quarters { street[q] is none }
+  claim if result is some(crossing) {
+    crossing.arrive == arrive and arrive <= crossing.enter <= crossing.leave
+  }
+
+  // Nobody enters a closed street, and nobody waits at an open one.
+  claim if result is some(crossing) {
+    is_open(street, crossing.enter / 900)
+      and (crossing.enter == arrive or crossing.enter % 900 == 0)
+      and every q in arrive / 900..crossing.enter / 900 { not is_open(street, q) }
+  }
+
+  // At the start of an open quarter, the street takes just what its day says.
+  claim if arrive % 900 == 0 and street[arrive / 900 % 96] is some(time) {
+    result is some(crossing) and crossing.leave == arrive + Int(time)
+  }
+
+  from = try next_open(street, arrive / quarter_seconds)
+  to = next_open(street, from + 1) else panic("it opens again tomorrow")
+  enter = max(arrive, from * quarter_seconds)
+  leave = between(
+    exit(street, from),
+    exit(street, to),
+    enter - from * quarter_seconds,
+    (to - from) * quarter_seconds,
+  )
+  Crossing { arrive, enter, leave }
+}
+
+// Here and below, quarters go on counting into the following days.
+fn is_open(street: Day, quarter: Int) -> Bool { street[quarter % quarters] is not none }
+
+fn exit(street: Day, quarter: Int) -> Int {
+  quarter * quarter_seconds + Int(street[quarter % quarters] else panic("the quarter is open"))
+}
+
+fn next_open(street: Day, from: Int) -> Int? {
+  require from >= 0
+  claim (result is none) == every q in 0..quarters { street[q] is none }
+  claim if result is some(found) {
+    from <= found < from + quarters
+      and is_open(street, found)
+      and every q in from..found { not is_open(street, q) }
+  }
+
+  for quarter in from..from + quarters {
+    if is_open(street, quarter) { return quarter }
+  }
+
+  prove every q in 0..quarters { not is_open(street, from + (q - from).floor_mod(quarters)) }
+  prove every q in 0..quarters { street[q] is none } by {
+    prove (from + (q - from).floor_mod(quarters)) % quarters == q
+    prove not is_open(street, from + (q - from).floor_mod(quarters))
+  }
+
+  none
+}
+
+// The value `elapsed` of the way along a line that's `span` long, rounded down.
+fn between(first: Int, last: Int, elapsed: Int, span: Int) -> Int {
+  require 0 <= elapsed < span
+
+  first + ((last - first) * elapsed).floor_div(span)
+}
+
+pub proof fn later_never_leaves_earlier(street: Day, early: Int, late: Int) {
+  require in_order(street), 0 <= early <= late
+  claim if cross(street, early) is some(first) and cross(street, late) is some(second) {
+    first.leave <= second.leave
+  }
+
+  // The early entry is on the line from quarter a to b, and the late one on that from c to d.
+  // Either it's the same line, or the first ends before the second starts.
+  a = next_open(street, early / 900) else return
+  b = next_open(street, a + 1) else return
+  c = next_open(street, late / 900) else return
+  d = next_open(street, c + 1) else return
+  into_first = max(early - a * 900, 0)
+  into_second = max(late - c * 900, 0)
+  exits_rise(street, a, b)
+  exits_rise(street, c, d)
+  if a == c {
+    line_rises(exact_exit(street, a), exact_exit(street, b), into_first, into_second, (b - a) * 900)
+  } else {
+    exits_rise(street, b, c)
+    line_rises(exact_exit(street, a), exact_exit(street, b), 0, into_first, (b - a) * 900)
+    line_rises(exact_exit(street, c), exact_exit(street, d), 0, into_second, (d - c) * 900)
+  }
+}
+
+proof fn exits_rise(street: Day, early: Int, late: Int) {
+  require in_order(street), 0 <= early <= late, is_open(street, early), is_open(street, late)
+  claim exact_exit(street, early) <= exact_exit(street, late)
+
+  prove wait_between(early % 96, late % 96) <= (late - early) * 900
+}
+
+proof fn line_rises(first: Int, last: Int, early: Int, late: Int, span: Int) {
+  require 0 <= first <= last, 0 <= early <= late < span
+  claim first
+    <= exact_between(first, last, early, span)
+    <= exact_between(first, last, late, span)
+    <= last
+}
+
+// These two are `exit` and `between` with no limit on the size of their numbers.
+spec fn exact_exit(street: Day, quarter: Int) -> Int {
+  quarter * 900 + Int(street[quarter.floor_mod(96)] else 0)
+}
+
+spec fn exact_between(first: Int, last: Int, elapsed: Int, span: Int) -> Int {
+  if span <= 0 { first } else { first + ((last - first) * elapsed).floor_div(span) }
+}
