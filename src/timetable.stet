@@ -1,0 +1,112 @@
+// The table of travel times, as CSV: a header `street,00:00,00:15,…,23:45`, and then a row for each
+// street. A cell is a whole number of seconds, or `closed`.
+import csv
+import system
+import ./clock
+import ./day { Day, Seconds, quarters }
+
+// Names are printed in reports, where a control character could forge a line.
+pub type Name = Text where not it.is_empty() and it.bytes.all(byte => byte >= ' ' and byte != 0x7f)
+
+pub data Street { name: Name, times: Day }
+
+pub data Mistake { line: Int, problem: Problem }
+
+pub type Problem =
+  | not_csv(csv.ErrorKind)
+  | bad_header
+  | wrong_cell_count(Size)
+  | bad_name
+  | repeated_name(first_line: Int)
+  | bad_time(quarter: Int)
+
+pub fn Mistake.message(self) -> Text {
+  what = match @problem {
+    :not_csv(kind) => "{kind.message()}"
+    :bad_header => "expected the header street,00:00,00:15 and so on to 23:45"
+    :wrong_cell_count(count) =>
+      "expected a name and 96 times, but found {count.with_noun("cell", "cells")}"
+    :bad_name => "the street's name is empty or has a control character"
+    :repeated_name(first_line) => "this street is already on line {first_line}"
+    :bad_time(quarter) =>
+      "{clock.quarter_text(quarter)} must be closed, or whole seconds from 0 to 65535"
+  }
+
+  "line {@line}: {what}"
+}
+
+// Reads a table a line at a time, so that its text is never in memory all at once.
+pub type Reader {
+  rows: csv.LineReader,
+  has_header: Bool = false,
+  lines_by_name: Map<Text, Int> = Map(),
+  streets: List<Street> = [],
+}
+
+pub fn Reader.new() -> Reader {
+  var rows = csv.line_reader(',')
+  rows.max_row_bytes = system.no_limit
+  Reader { rows }
+}
+
+pub fn Reader.add_line(edit self, text: [u8]) {
+  outcome = @rows.add_line(text)
+  line = @rows.line
+  match outcome {
+    :need_input => {}
+    :invalid(kind) => fail Mistake { line, problem: :not_csv(kind) }
+    :row if not @has_header => {
+      if @rows.row != header() { fail Mistake { line, problem: :bad_header } }
+      @has_header = true
+    }
+    :row => {
+      street = parse_row(@rows.row) catch problem { fail Mistake { line, problem } }
+      first_line = @lines_by_name.get_or_insert(street.name, line)
+      if first_line != line { fail Mistake { line, problem: :repeated_name(first_line) } }
+      @streets.push(street)
+    }
+  }
+}
+
+// Returns the streets in the order of their rows.
+pub fn Reader.finish(take self) -> List<Street> {
+  if @rows.end() is :invalid(kind) { fail Mistake { line: @rows.line, problem: :not_csv(kind) } }
+  if not @has_header { fail Mistake { line: 1, problem: :bad_header } }
+  take @streets
+}
+
+fn header() -> List<Text> {
+  var cells: List<Text> = ["street"]
+  for quarter in 0..quarters { cells.push(clock.quarter_text(quarter)) }
+  cells
+}
+
+fn parse_row(cells: [Text]) -> Street {
+  if cells.size != 1 + quarters { fail Problem.wrong_cell_count(cells.size) }
+  name = Name.of(cells[0]) else fail Problem.bad_name
+  var times: Day = [none; quarters]
+  for quarter, cell in cells[1..] {
+    if cell == "closed" { continue }
+    number = cell.parse_digits(10) else fail Problem.bad_time(quarter)
+    times[quarter] = some(Seconds.of(number) else fail Problem.bad_time(quarter))
+  }
+
+  Street { name, times }
+}
+
+pub fn header_line() -> Text { csv_line(header()) }
+
+pub fn Street.line(self) -> Text {
+  var cells: List<Text> = [@name]
+  for time in @times {
+    cells.push(if time is some(seconds) { "{seconds}" } else { "closed" })
+  }
+
+  csv_line(cells)
+}
+
+fn csv_line(cells: [Text]) -> Text {
+  var line = ""
+  csv.add_exact_row(edit line, cells, ',', :lf)
+  line
+}

@@ -1,0 +1,46 @@
+import ./samples { flat, flat_but }
+
+fn read_table(text: Str) -> List<Street> {
+  var reader = Reader.new()
+  for line in text.lines() { reader.add_line(line) }
+  reader.finish()
+}
+
+// A row whose last cell is given, and whose other times are all 60.
+fn row(name: Str, last: Str) -> Text { "{name}{",60".repeat(95)},{last}\n" }
+
+fn mistake_in(text: Str) -> Text {
+  _ = read_table(text) catch mistake { return mistake.message() }
+  "none"
+}
+
+test "reads times, closures and quoted names, and skips blank lines" {
+  text = header_line() + row("İstiklal Caddesi", "closed") + "\n" + row(`"Moda, ""A"""`, "60")
+  expect header_line().starts_with("street,00:00,00:15,00:30,")
+  expect read_table(text) == [
+    Street { name: "İstiklal Caddesi", times: flat_but(60, [(95, none)]) },
+    Street { name: `Moda, "A"`, times: flat(60) },
+  ]
+}
+
+test "a time that's missing, signed, fractional or too large is refused" {
+  cell = each("", "-1", "+1", "1.5", " 1", "65536", "99999999999999999999999", "Closed")
+  expect mistake_in(header_line() + row("a", cell))
+    == "line 2: 23:45 must be closed, or whole seconds from 0 to 65535"
+}
+
+test "other mistakes are refused with their line" {
+  expect mistake_in(each("", row("a", "1"))).starts_with("line 1: expected the header")
+  expect mistake_in(header_line() + row("a", "1,2"))
+    == "line 2: expected a name and 96 times, but found 98 cells"
+  expect mistake_in(header_line() + row(each("", "a\tb", "\"a\nb\""), "1"))
+    == "line 2: the street's name is empty or has a control character"
+  expect mistake_in(header_line() + row("a", "1") + "\n" + row("b", "1") + row("a", "2"))
+    == "line 5: this street is already on line 2"
+  expect mistake_in(header_line() + row("a", "1") + row("\"b", "1") + row("c", "1"))
+    .starts_with("line 3: ")
+}
+
+test "a street that's written reads back the same" (street: Street) {
+  expect read_table(header_line() + street.line()) == [street]
+}
