@@ -1,0 +1,125 @@
+// A profile is the shape of a day. A street that shares it keeps only a base time, which is how
+// long it takes at the profile's slowest. Scaling down from there lets a base in whole seconds
+// reach every time, where scaling up from the fastest would skip some in the rush hour.
+import ./day { Day, Seconds, in_order, quarters }
+
+pub const whole = 65535
+
+// Each quarter's time as a share of the base, from 0 to `whole`.
+pub type Profile = [u16; quarters]
+
+// True for each quarter that's closed. These are kept apart from profiles, so that a street with a
+// morning market can still share its neighbors' shape.
+pub type Closures = [Bool; quarters]
+
+// `error` is the most seconds by which any quarter is off.
+pub data Fit { base: Seconds, error: Int }
+
+// What a stored day owes to the corrected one.
+pub spec fn is_faithful(stored: Day, wanted: Day, tolerance: Int) -> Bool {
+  in_order(stored) and every q in 0..quarters {
+    if wanted[q] is some(time) {
+      stored[q] is some(kept) and Int(time) - tolerance <= Int(kept) <= Int(time) + tolerance
+    } else {
+      stored[q] is none
+    }
+  }
+}
+
+// Returns the most that any time is off, or none if the stored day won't do.
+pub fn faithful_error(stored: Day, wanted: Day, tolerance: Seconds) -> Int? {
+  claim (result is not none) == is_faithful(stored, wanted, tolerance)
+
+  var worst = 0
+  for q in 0..quarters {
+    if (stored[q] is none) != (wanted[q] is none) { return none }
+    if stored[q] is some(kept) and wanted[q] is some(time) {
+      error = (Int(kept) - Int(time)).abs()
+      if error > tolerance { return none }
+      worst = max(worst, error)
+    }
+  }
+
+  if day.is_in_order(stored) { worst } else { none }
+}
+
+pub fn closures_of(times: Day) -> Closures {
+  var closures = [false; quarters]
+  for q in 0..quarters { closures[q] = times[q] is none }
+  closures
+}
+
+pub fn expand(profile: Profile, base: Seconds, closures: Closures) -> Day {
+  var times: Day = [none; quarters]
+  for q in 0..quarters {
+    if not closures[q] { times[q] = Seconds(scaled(base, profile[q])) }
+  }
+
+  times
+}
+
+// Rounds to the nearest second.
+fn scaled(base: Int, share: u16) -> Int { (base * Int(share) + whole / 2) / whole }
+
+// Finds a base at which the profile can stand for the day. Staying within the tolerance isn't
+// enough, since a small error in a steep fall can let a later entry leave earlier.
+pub fn fit(profile: Profile, times: Day, tolerance: Seconds) -> Fit? {
+  claim if result is some(found) {
+    is_faithful(expand(profile, found.base, closures_of(times)), times, tolerance)
+  }
+
+  (low, high) = try base_range(profile, times, tolerance)
+  base = Seconds(unbiased_base(profile, times).clamp(low, high))
+  error = try faithful_error(expand(profile, base, closures_of(times)), times, tolerance)
+  Fit { base, error }
+}
+
+// The lowest and highest bases that keep every open quarter within the tolerance.
+pub fn base_range(profile: Profile, times: Day, tolerance: Int) -> (Int, Int)? {
+  var low = 0, high = 65535
+  for step in 0..quarters {
+    // Neighboring quarters are alike, so hopping about the day finds a misfit much sooner. 37 has
+    // no factor in common with 96, so each quarter still comes up once.
+    q = step * 37 % quarters
+    time = Int(times[q] else continue)
+    share = profile[q]
+    if scaled(low, share) < time - tolerance {
+      if share == 0 { return none }
+      low = ((time - tolerance) * whole - whole / 2).ceil_div(Int(share))
+      if low > high { return none }
+    }
+
+    if scaled(high, share) > time + tolerance {
+      high = ((time + tolerance) * whole + whole / 2) / Int(share)
+      if low > high { return none }
+    }
+  }
+
+  (low, high)
+}
+
+// The base at which the day's errors cancel out, so that they're less apt to add up along a route.
+pub fn unbiased_base(profile: Profile, times: Day) -> Int {
+  var seconds = 0, shares = 0
+  for q in 0..quarters {
+    seconds += Int(times[q] else continue)
+    shares += Int(profile[q])
+  }
+
+  if shares == 0 { 0 } else { (seconds * whole + shares / 2) / shares }
+}
+
+// The day's own shape. Where it's closed, the time from before the closure stands in.
+pub fn shape_of(times: Day) -> Profile {
+  open = times.filter_map(time => time)
+  peak = Int(open.max() else 0)
+  var profile = [u16(whole); quarters]
+  if peak == 0 { return profile }
+  var latest = open[open.size - 1]
+  for q in 0..quarters {
+    latest = times[q] else latest
+    profile[q] = u16((Int(latest) * whole + peak / 2) / peak)
+  }
+
+  profile
+}
