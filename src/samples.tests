@@ -1,4 +1,5 @@
 // Days for the tests of every module.
+import random
 import ./day { Day, Seconds, quarters }
 
 pub type Quarter = Int where 0 <= it < quarters
@@ -11,5 +12,17 @@ pub fn closed_all_day() -> Day { [none; quarters] }
 pub fn flat_but(time: Seconds, changes: [(Quarter, Seconds?)]) -> Day {
   var times = flat(time)
   for (q, changed) in changes { times[q] = changed }
+  times
+}
+
+// A day that takes `usual` seconds, rising to twice that in a rush hour around the given quarter.
+// Each time is then moved by up to `noise` seconds either way.
+pub fn rush_hour(usual: Int, peak: Quarter, noise: Int, edit rng: random.Rng) -> Day {
+  var times = closed_all_day()
+  for q in 0..quarters {
+    delay = usual * max(8 - (q - peak).abs(), 0) / 8
+    times[q] = Seconds(usual + delay + rng.below(2 * noise + 1) - noise)
+  }
+
   times
 }

@@ -1,0 +1,98 @@
+// Looks for a few profiles that many streets fit. It only proposes: a poor profile can make the
+// file larger, but never wrong.
+//
+// The search is greedy. Each round grows several profiles from the shapes of streets that fit none
+// yet, keeps the one that the most streets fit, and sets those streets aside.
+import parallel
+import random
+import ./day { Day, Seconds, quarters }
+import ./profile { Profile, whole }
+
+// Profiles are grown and compared on this many streets, so that a round's cost stays level.
+const sample_size = 4096
+const seeds_per_round = 8
+
+// A profile for one street would be no smaller than that street's own times.
+pub const min_sharers = 2
+
+// The tolerance is multiplied by each of these in turn as a profile is grown. A seed's own noise
+// can keep out all its likes, so the first steps are loose, and averaging then removes the noise.
+const slack_steps = [3, 2, 2, 1, 1]
+
+data Candidate { shape: Profile, sharers: Size }
+
+// The same days in the same order always give the same profiles.
+pub fn find_profiles(days: [Day], tolerance: Seconds, limit: Size) -> List<Profile> {
+  claim result.size <= limit
+
+  // Once these are shuffled, the first of them are a fair sample.
+  var waiting = List.filled_by(days.size, street => street), rng = random.new(1)
+  rng.shuffle(edit waiting)
+
+  var profiles = List<Profile>(), is_dead_end = List.filled(days.size, false)
+  while profiles.size < limit {
+    sample = waiting.first_items(sample_size)
+    untried = sample.filter(street => not is_dead_end[street])
+    seeds = untried.first_items(seeds_per_round)
+    sample_days = sample.map(street => days[street])
+    candidates = parallel.map(seeds, seed => grow(days[seed], sample_days, tolerance))
+    for i, seed in seeds { is_dead_end[seed] = candidates[i].sharers < min_sharers }
+
+    best = candidates.max_by(candidate => candidate.sharers) else break
+    if best.sharers < min_sharers { continue }
+    profiles.push(best.shape)
+    waiting = parallel.filter(waiting, street => not fits(best.shape, days[street], tolerance))
+  }
+
+  profiles
+}
+
+fn fits(shape: Profile, times: Day, tolerance: Seconds) -> Bool {
+  profile.fit(shape, times, tolerance) is not none
+}
+
+// Moves the seed's shape toward the middle of the streets around it, and returns its best step.
+fn grow(seed: Day, sample: [Day], tolerance: Seconds) -> Candidate {
+  var shape = profile.shape_of(seed)
+  var best = Candidate { shape, sharers: sample.count(times => fits(shape, times, tolerance)) }
+  for slack in slack_steps {
+    // The added slack allows for rounding to whole seconds, which matters at a tolerance of 0.
+    reach = Int(tolerance) * slack + slack - 1
+    near = sample.filter(times => profile.base_range(shape, times, reach) is not none)
+    if near.size < min_sharers { break }
+    shape = average_shape(shape, near)
+    sharers = sample.count(times => fits(shape, times, tolerance))
+    if sharers >= best.sharers { best = Candidate { shape, sharers } }
+  }
+
+  best
+}
+
+// The least-squares shape for these days, at the bases that they have under the current one. Long
+// streets count the most, which is right, since a wrong share costs them the most seconds.
+fn average_shape(current: Profile, days: [Day]) -> Profile {
+  var sums = [0.0; quarters], weights = [0.0; quarters]
+  for times in days {
+    base = F64(profile.unbiased_base(current, times))
+    for q in 0..quarters {
+      sums[q] += base * F64(times[q] else continue)
+      weights[q] += base * base
+    }
+  }
+
+  var shares = [0.0; quarters], peak = 0.0
+  for q in 0..quarters {
+    // A quarter that's closed for all of them keeps its share.
+    shares[q] = if weights[q] > 0.0 { sums[q] / weights[q] } else { F64(current[q]) / F64(whole) }
+    peak = max(peak, shares[q])
+  }
+
+  if peak == 0.0 { return current }
+  var shape = current
+  for q in 0..quarters {
+    share = (shares[q] / peak * F64(whole)).round().to_int(0, whole)
+    shape[q] = u16(share else panic("no share is above the peak"))
+  }
+
+  shape
+}
