@@ -29,6 +29,7 @@ pub spec fn is_faithful(stored: Day, wanted: Day, tolerance: Int) -> Bool {
 // Returns the most that any time is off, or none if the stored day won't do.
 pub fn faithful_error(stored: Day, wanted: Day, tolerance: Seconds) -> Int? {
   claim (result is not none) == is_faithful(stored, wanted, tolerance)
+  claim if result is some(error) { 0 <= error <= tolerance }
 
   var worst = 0
   for q in 0..quarters {

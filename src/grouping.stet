@@ -1,0 +1,70 @@
+// Decides how each street is stored: by a shared profile, or by its own times.
+import parallel
+import ./day { Day, Seconds }
+import ./profile { Profile, is_faithful }
+import ./search
+
+pub type Storage = shared(number: Size, base: Seconds) | own
+
+// `storage` has an entry for each street.
+pub data Grouping { profiles: List<Profile>, storage: List<Storage> }
+
+// Whether storing the day in this way keeps its closures and order, and stays within the tolerance.
+spec fn is_safe(storage: Storage, profiles: [Profile], times: Day, tolerance: Int) -> Bool {
+  match storage {
+    :own => true
+    :shared(number, base) => number < profiles.size
+      and is_faithful(
+        profile.expand(profiles[number], base, profile.closures_of(times)),
+        times,
+        tolerance,
+      )
+  }
+}
+
+pub fn group(days: [Day], tolerance: Seconds, max_profiles: Size) -> Grouping {
+  claim result.profiles.size <= max_profiles and result.storage.size == days.size
+  claim every i in 0..days.size {
+    is_safe(result.storage[i], result.profiles, days[i], tolerance)
+  }
+
+  // Streets can desert a profile for one that was found later, so this drops the profiles that are
+  // no longer shared, and chooses again.
+  var profiles = search.find_profiles(days, tolerance, max_profiles)
+  loop {
+    storage = parallel.map(days, times => choose(profiles, times, tolerance))
+    kept = still_shared(profiles, storage)
+    if kept.size == profiles.size { return Grouping { profiles, storage } }
+    profiles = kept
+  }
+}
+
+// Picks the profile with the smallest worst error, and the earliest of those that tie.
+fn choose(profiles: [Profile], times: Day, tolerance: Seconds) -> Storage {
+  claim is_safe(result, profiles, times, tolerance)
+
+  var storage = Storage.own, allowed = tolerance
+  for number, shape in profiles {
+    found = profile.fit(shape, times, allowed) else continue
+    storage = :shared(number, found.base)
+    if found.error == 0 { break }
+    allowed = Seconds(found.error - 1)
+  }
+
+  storage
+}
+
+fn still_shared(profiles: [Profile], storage: [Storage]) -> List<Profile> {
+  claim result.size <= profiles.size
+
+  var sharers = List.filled(profiles.size, 0), kept = List<Profile>()
+  for choice in storage {
+    if choice is :shared(number, _) { sharers[number] += 1 }
+  }
+
+  for number, shape in profiles {
+    if sharers[number] >= search.min_sharers { kept.push(shape) }
+  }
+
+  kept
+}
