@@ -60,7 +60,7 @@ pub fn expand(profile: Profile, base: Seconds, closures: Closures) -> Day {
 }
 
 // Rounds to the nearest second.
-fn scaled(base: Int, share: u16) -> Int { (base * Int(share) + whole / 2) / whole }
+fn scaled(base: Seconds, share: u16) -> Int { (Int(base) * Int(share) + whole / 2) / whole }
 
 // Finds a base at which the profile can stand for the day. Staying within the tolerance isn't
 // enough, since a small error in a steep fall can let a later entry leave earlier.
@@ -76,24 +76,18 @@ pub fn fit(profile: Profile, times: Day, tolerance: Seconds) -> Fit? {
 }
 
 // The lowest and highest bases that keep every open quarter within the tolerance.
-pub fn base_range(profile: Profile, times: Day, tolerance: Int) -> (Int, Int)? {
-  var low = 0, high = 65535
+pub fn base_range(profile: Profile, times: Day, tolerance: Size) -> (Seconds, Seconds)? {
+  var low = Seconds(0), high = Seconds(65535)
   for step in 0..quarters {
     // Neighboring quarters are alike, so hopping about the day finds a misfit much sooner. 37 has
     // no factor in common with 96, so each quarter still comes up once.
     q = step * 37 % quarters
     time = Int(times[q] else continue)
     share = profile[q]
-    if scaled(low, share) < time - tolerance {
-      if share == 0 { return none }
-      low = ((time - tolerance) * whole - whole / 2).ceil_div(Int(share))
-      if low > high { return none }
-    }
-
-    if scaled(high, share) > time + tolerance {
-      high = ((time + tolerance) * whole + whole / 2) / Int(share)
-      if low > high { return none }
-    }
+    (least, most) = (time - tolerance, time + tolerance)
+    if scaled(high, share) < least or scaled(low, share) > most { return none }
+    if scaled(low, share) < least { low = Seconds((least * whole - whole / 2).ceil_div(share)) }
+    if scaled(high, share) > most { high = Seconds((most * whole + whole / 2) / Int(share)) }
   }
 
   (low, high)

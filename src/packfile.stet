@@ -1,0 +1,121 @@
+// Reads streets straight from a packed file's bytes, one at a time. FORMAT.md gives the layout.
+must not panic
+
+import crc
+import cursor { Cursor }
+import ./column { Column }
+import ./day { Day, Seconds, in_order, quarters }
+import ./profile { Closures }
+import ./timetable { Name, Street }
+
+pub const signature = "STPK"
+pub const version = 1
+
+pub table Unreadable | message: Str {
+  not_packed         | "this isn't a packed file"
+  other_version      | "this file is in another version of the format"
+  damaged            | "this file is damaged"
+}
+
+pub type PackedFile {
+  pub readonly tolerance: Seconds,
+  names: [u8],
+  name_ends: Column,
+  bases: Column,
+  profile_numbers: Column,
+  closure_numbers: Column,
+  shared_profiles: Column,
+  own_profiles: Column,
+  closure_patterns: Column,
+}
+
+// Checks the checksum and the outline. What the columns hold is checked as each street is read.
+pub fn open(bytes: [u8]) -> PackedFile fails Unreadable {
+  if not bytes.starts_with(signature) { fail :not_packed }
+  if bytes.size < signature.size + 1 + 4 { fail :damaged }
+  if bytes[signature.size] != version { fail :other_version }
+  end = bytes.size - 4
+  if crc.crc32(0, bytes[..end]) != bytes.load_le32(end) { fail :damaged }
+  outline(bytes[signature.size + 1..end]) else fail :damaged
+}
+
+fn outline(body: [u8]) -> PackedFile? {
+  var input = cursor.new(body)
+  tolerance = input.le16() catch _ { return none }
+  names = input.bytes(input.le32()) catch _ { return none }
+  file = PackedFile {
+    tolerance,
+    names,
+    name_ends: try column.next(edit input),
+    bases: try column.next(edit input),
+    profile_numbers: try column.next(edit input),
+    closure_numbers: try column.next(edit input),
+    shared_profiles: try column.next(edit input),
+    own_profiles: try column.next(edit input),
+    closure_patterns: try column.next(edit input),
+  }
+
+  if input.is_at_end() { file } else { none }
+}
+
+pub fn PackedFile.street_count(self) -> Size { @name_ends.count }
+
+// Returns none if the file has no such street.
+pub fn PackedFile.find(self, name: Str) -> Day? fails Unreadable {
+  claim if succeeds and result is some(times) { in_order(times) }
+
+  index = @street_count().partition_point(i => @name_at(i) < name.bytes)
+  if index < @street_count() and @name_at(index) == name.bytes { @times_at(index) } else { none }
+}
+
+pub fn PackedFile.street_at(self, index: Size) -> Street fails Unreadable {
+  text = @name_at(index).utf8() else fail :damaged
+  name = Name.of(text) else fail :damaged
+  Street { name, times: @times_at(index) }
+}
+
+fn PackedFile.name_at(self, index: Int) -> [u8] fails Unreadable {
+  start = if index <= 0 { 0 } else { @name_ends.get(index - 1) else fail :damaged }
+  end = @name_ends.get(index) else fail :damaged
+  @names.slice(start, end) else fail :damaged
+}
+
+// A checksum doesn't show that this program wrote the file, so the order is checked here too.
+fn PackedFile.times_at(self, index: Int) -> Day fails Unreadable {
+  claim if succeeds { in_order(result) }
+
+  times = @decode(index) else fail :damaged
+  if not day.is_in_order(times) { fail :damaged }
+  times
+}
+
+fn PackedFile.decode(self, index: Int) -> Day? {
+  pattern = try row(@closure_patterns, try @closure_numbers.get(index))
+  var closures: Closures = [false; quarters]
+  for q in 0..quarters { closures[q] = pattern[q] != 0 }
+
+  number = try @profile_numbers.get(index)
+  shared_count = @shared_profiles.count / quarters
+  if number < shared_count {
+    base = try Seconds.of(try @bases.get(index))
+    return profile.expand(try row(@shared_profiles, number), base, closures)
+  }
+
+  own = try row(@own_profiles, number - shared_count)
+  var times: Day = [none; quarters]
+  for q in 0..quarters {
+    if not closures[q] { times[q] = own[q] }
+  }
+
+  times
+}
+
+// One day's numbers, from a column that has 96 for each.
+fn row(days: Column, number: u32) -> [u16; quarters]? {
+  var values = [u16(0); quarters]
+  for q in 0..quarters {
+    values[q] = try u16.of(try days.get(Int(number) * quarters + q))
+  }
+
+  values
+}

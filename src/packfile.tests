@@ -1,0 +1,56 @@
+import ./samples { flat_but }
+
+// A file that's put together by hand from FORMAT.md. "a" and "ccc" share a profile, "bb" has its
+// own, and "ccc" is closed at 00:15.
+fn sample_body(own_peak: u32 = 700, last_profile: u32 = 0) -> List<u8> {
+  var out = concat(["STPK", [1, 5, 0], [6, 0, 0, 0], "abbccc"])
+  column.put(edit out, [1, 3, 6])
+  column.put(edit out, [100, 0, 31])
+  column.put(edit out, [0, 1, last_profile])
+  column.put(edit out, [0, 0, 1])
+  column.put(edit out, List.filled_by(96, q => if q == 32 { u32(65535) } else { 32768 }))
+  column.put(edit out, List.filled_by(96, q => if q == 70 { own_peak } else { 7 }))
+  column.put(edit out, List.filled_by(192, i => if i == 97 { u32(1) } else { 0 }))
+  out
+}
+
+fn sealed(take body: List<u8>) -> List<u8> {
+  body.put_le32(crc.crc32(0, body))
+  body
+}
+
+test "streets are found by name, and read as the format says" {
+  bytes = sealed(sample_body())
+  file = open(bytes)
+  expect file.tolerance == 5 and file.street_count() == 3
+  expect file.find("a") == flat_but(50, [(32, 100)])
+  expect file.find("bb") == flat_but(7, [(70, 700)])
+  expect file.street_at(2) == Street { name: "ccc", times: flat_but(16, [(1, none), (32, 31)]) }
+  for missing in ["", "A", "b", "bbb", "d"] { expect file.find(missing) is none }
+}
+
+fn refusal(bytes: [u8]) -> Unreadable? {
+  _ = open(bytes) catch reason { return reason }
+  none
+}
+
+test "a file with any bit flipped, or cut short anywhere, is refused" {
+  var bytes = sealed(sample_body())
+  for at in 0..bytes.size {
+    expect refusal(bytes[..at]) is not none
+    for bit in 0..8 {
+      bytes[at] ^= u8(1 << bit)
+      expect refusal(bytes)
+        == if at < 4 { :not_packed } else if at == 4 { :other_version } else { :damaged }
+      bytes[at] ^= u8(1 << bit)
+    }
+  }
+}
+
+test "a good checksum doesn't excuse extra bytes, a missing profile or times out of order" {
+  expect refusal(sealed(sample_body() + [0])) == :damaged
+  no_profile = sealed(sample_body(last_profile: 2))
+  expect open(no_profile).find("ccc") fails :damaged
+  too_steep = sealed(sample_body(own_peak: 908))
+  expect open(too_steep).find("bb") fails :damaged
+}
