@@ -1,0 +1,107 @@
+// Turns a table into a packed file's bytes. FORMAT.md gives the layout.
+import crc
+import parallel
+import ./column
+import ./day { Day, Seconds, quarters }
+import ./grouping { Grouping }
+import ./packfile { PackedFile }
+import ./profile { Closures, is_faithful }
+import ./timetable { Street }
+
+// `worst_error` is the most seconds by which a stored time differs from the corrected table.
+pub data Packed { bytes: List<u8>, profile_count: Size, exception_count: Size, worst_error: Int }
+
+// Whether a reader of these bytes finds just these streets, each true to its corrected day.
+pub spec fn stores(bytes: [u8], streets: [Street], tolerance: Int) -> Bool {
+  file = opened(bytes) else return false
+  file.street_count() == streets.size and every street in streets {
+    stored_day(file, street.name) is some(stored)
+      and is_faithful(stored, day.corrected(street.times), tolerance)
+  }
+}
+
+// Takes the streets as they were given, whose names have to differ, and stores them corrected.
+pub fn pack(streets: [Street], tolerance: Seconds, max_profiles: Size) -> Packed {
+  claim stores(result.bytes, streets, tolerance)
+
+  // Sorting before grouping also makes the file the same for any order of rows.
+  var by_name = List.filled_by(streets.size, i => i)
+  by_name.sort_by(i => streets[i].name[..])
+  days = parallel.map(by_name, i => day.corrected(streets[i].times))
+  groups = grouping.group(days, tolerance, max_profiles)
+  bytes = encode(by_name.map(i => streets[i].name[..]), days, groups, tolerance)
+  worst_error = read_back(bytes, streets, tolerance) else panic("the file misstates the table")
+  Packed {
+    bytes,
+    profile_count: groups.profiles.size,
+    exception_count: groups.storage.count(storage => storage is :own),
+    worst_error,
+  }
+}
+
+fn encode(names: [Str], days: [Day], groups: Grouping, tolerance: Seconds) -> List<u8> {
+  var name_bytes = List<u8>(), name_ends = List<u32>()
+  for name in names {
+    name_bytes.extend(name)
+    name_ends.push(u32(name_bytes.size))
+  }
+
+  var bases = List<u32>(), profile_numbers = List<u32>(), own_profiles = List<u32>()
+  for i, storage in groups.storage {
+    match storage {
+      :shared(number, base) => {
+        bases.push(base)
+        profile_numbers.push(u32(number))
+      }
+      :own => {
+        bases.push(0)
+        profile_numbers.push(u32(groups.profiles.size + own_profiles.size / quarters))
+        for time in days[i] { own_profiles.push(time else 0) }
+      }
+    }
+  }
+
+  var patterns = Map<Closures, u32>(), closure_numbers = List<u32>()
+  for times in days {
+    next_number = u32(patterns.size)
+    closure_numbers.push(patterns.get_or_insert(profile.closures_of(times), next_number))
+  }
+
+  var out = copy packfile.signature.bytes
+  out.push(packfile.version)
+  out.put_le16(tolerance)
+  out.put_le32(u32(name_bytes.size))
+  out.extend(name_bytes)
+  column.put(edit out, name_ends)
+  column.put(edit out, bases)
+  column.put(edit out, profile_numbers)
+  column.put(edit out, closure_numbers)
+  column.put(edit out, groups.profiles.flat_map(shape => shape.map(share => u32(share))))
+  column.put(edit out, own_profiles)
+  column.put(edit out, patterns.keys().flat_map(pattern => pattern.map(closed => u32(Int(closed)))))
+  out.put_le32(crc.crc32(0, out))
+  out
+}
+
+// Looks up every street as a phone would. Returns the worst error, or none if the file won't do.
+fn read_back(bytes: [u8], streets: [Street], tolerance: Seconds) -> Int? {
+  claim if result is not none { stores(bytes, streets, tolerance) }
+
+  file = try opened(bytes)
+  if file.street_count() != streets.size { return none }
+  var worst = 0
+  for street in streets {
+    stored = try stored_day(file, street.name)
+    worst = max(worst, try profile.faithful_error(stored, day.corrected(street.times), tolerance))
+  }
+
+  worst
+}
+
+fn opened(bytes: [u8]) -> PackedFile? {
+  packfile.open(bytes) catch _ { return none }
+}
+
+fn stored_day(file: PackedFile, name: Str) -> Day? {
+  file.find(name) catch _ { return none }
+}
