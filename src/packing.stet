@@ -9,7 +9,24 @@ import ./profile { Closures, is_faithful }
 import ./timetable { Street }
 
 // `worst_error` is the most seconds by which a stored time differs from the corrected table.
-pub data Packed { bytes: List<u8>, profile_count: Size, exception_count: Size, worst_error: Int }
+pub data Packed {
+  bytes: List<u8>,
+  street_count: Size,
+  profile_count: Size,
+  exception_count: Size,
+  worst_error: Int,
+}
+
+pub fn Packed.summary(self) -> Text {
+  """
+    Packed {@street_count.with_noun("street", "streets")} into {@bytes.size.with_commas()} bytes.
+      shared profiles:       {@profile_count.with_commas()}
+      streets that share:    {(@street_count - @exception_count).with_commas()}
+      exceptions:            {@exception_count.with_commas()}
+      largest error:         {@worst_error}s
+
+    """
+}
 
 // Whether a reader of these bytes finds just these streets, each true to its corrected day.
 pub spec fn stores(bytes: [u8], streets: [Street], tolerance: Int) -> Bool {
@@ -33,6 +50,7 @@ pub fn pack(streets: [Street], tolerance: Seconds, max_profiles: Size) -> Packed
   worst_error = read_back(bytes, streets, tolerance) else panic("the file misstates the table")
   Packed {
     bytes,
+    street_count: streets.size,
     profile_count: groups.profiles.size,
     exception_count: groups.storage.count(storage => storage is :own),
     worst_error,
