@@ -1,8 +1,20 @@
 // Times of day and lengths of time, as people write them.
 import ./day { day_seconds }
 
+pub data TimeOfDay { seconds: Size }
+
+pub TimeOfDay is Shown {
+  fn text(self) -> Text { time_text(@seconds) }
+}
+
+pub TimeOfDay is FromText {
+  misfit = "must be a time from 00:00 to 23:59:59"
+
+  fn read(text: Str) -> TimeOfDay? { TimeOfDay { seconds: try parse(text) } }
+}
+
 // Reads HH:MM or HH:MM:SS as the seconds since midnight.
-pub fn parse(text: Str) -> Int? {
+fn parse(text: Str) -> Int? {
   claim if result is some(seconds) { 0 <= seconds < day_seconds }
 
   parts = text.split(':').list()

@@ -2,14 +2,18 @@
 import cli
 import io
 import system
+import ./clock
 import ./corrections
-import ./day { Seconds }
+import ./day { Day, Seconds }
+import ./itinerary
+import ./packfile
 import ./packing
 import ./timetable { Street }
 
 // Packs each street's daily travel times into shared profiles, and times routes from the result.
 type Command =
   | pack(times: cli.File, PackOptions)  // correct a CSV table of times, and pack it
+  | route(packed: cli.File, streets: StreetNames, RouteOptions)  // time a route from a packed file
 
 data PackOptions {
   out: cli.File,           // the packed file to write
@@ -17,7 +21,14 @@ data PackOptions {
   profiles: Size = 255,    // the most shared profiles to make
 }
 
+data RouteOptions {
+  at: clock.TimeOfDay,  // when to set off
+}
+
+type StreetNames = List<Text> where it.size > 0
+
 Command is cli.Cli
+RouteOptions is cli.Cli { at as "--at HH:MM[:SS]" }
 
 PackOptions is cli.Cli {
   out as "-o --out FILE", tolerance as "-t --tolerance SECONDS", profiles as "--profiles N"
@@ -43,6 +54,7 @@ fn run(command: Command) {
   match command {
     :pack(times, options) =>
       pack(times.path(), options.out.path(), options.tolerance, options.profiles)
+    :route(packed, streets, options) => route(packed.path(), streets, options.at.seconds)
   }
 }
 
@@ -61,6 +73,30 @@ fn pack(source: Path, out: Path, tolerance: Seconds, max_profiles: Size) {
   packed = packing.pack(streets, tolerance, max_profiles)
   io.save(out, packed.bytes) catch e { fail Failure.write_failed("{e}") }
   print(packed.summary())
+}
+
+fn route(packed: Path, names: [Text], start: Size) {
+  days = read_route(packed, names)
+  trip = itinerary.plan(names, days, start) catch closed {
+    fail Failure.refused("{packed}: {closed.name} is closed all day")
+  }
+
+  print(trip.report())
+}
+
+// Decodes only the streets that are named.
+fn read_route(packed: Path, names: [Text]) -> List<Day> {
+  bytes = io.read(packed) catch e { fail Failure.cannot_start("{e}") }
+  {
+    file = packfile.open(bytes)
+    names.map(name => file.find(name) else fail no_such_street(packed, name))
+  } catch packfile.Unreadable(reason) {
+    fail Failure.refused("{packed}: {reason.message}")
+  }
+}
+
+fn no_such_street(file: Path, name: Str) -> Failure {
+  :refused("{file}: no street is named {name}")
 }
 
 fn read_table(source: Path) -> List<Street> {

@@ -103,3 +103,46 @@ test "two commands at once act as if one ran after the other" (
 ) with scenarios {
   with_tool(() => check_concurrent(first.arguments, second.arguments))
 }
+
+// The same machine, once city.csv has been packed as city.pack.
+fn with_packed_city(scene: fn()) {
+  with_tool(() => {
+    expect run_command("pack city.csv -o city.pack").exit_code == 0
+    scene()
+  })
+}
+
+test "route times each street from the file, and waits at a closure" with scenarios {
+  with_packed_city(() => {
+    stdout = """
+      street      wait  enter     drive  leave
+      Akarsu         -  09:59:00  1m40s  10:00:40
+      Moda      29m20s  10:30:00  5m00s  10:35:00
+      Bahariye       -  10:35:00  1m00s  10:36:00
+      Total: 37m00s, arriving at 10:36:00.
+
+      """
+    expect run_command("route city.pack --at 09:59 Akarsu Moda Bahariye")
+      == CommandResult { stdout }
+    expect run_command("route city.pack --at 23:59:30 Akarsu Akarsu").stdout
+      .ends_with("Total: 3m20s, arriving at 00:02:50+1d.\n")
+  })
+}
+
+test "route refuses what it can't time" with scenarios {
+  with_packed_city(() => {
+    expect run_command("route city.pack --at 09:00 Moda moda")
+      == error(1, "city.pack: no street is named moda")
+    expect run_command("route city.pack --at 09:00 Moda Yasak")
+      == error(1, "city.pack: Yasak is closed all day")
+    expect run_command("route city.csv --at 09:00 Moda")
+      == error(1, "city.csv: this isn't a packed file")
+    write_file("cut.pack", (read_file_bytes("city.pack") else [])[..400])
+    expect run_command("route cut.pack --at 09:00 Moda")
+      == error(1, "cut.pack: this file is damaged")
+    expect run_command("route x --at 09:00 Moda") == error(2, `"x": no such file or folder`)
+    for arguments in ["--at 24:00 Moda", "--at 09:00", "Moda"] {
+      expect run_command("route city.pack {arguments}").exit_code == 2
+    }
+  })
+}
