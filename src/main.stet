@@ -23,12 +23,13 @@ data PackOptions {
 
 data RouteOptions {
   at: clock.TimeOfDay,  // when to set off
+  compare: cli.File?,   // also time the route by this CSV table
 }
 
 type StreetNames = List<Text> where it.size > 0
 
 Command is cli.Cli
-RouteOptions is cli.Cli { at as "--at HH:MM[:SS]" }
+RouteOptions is cli.Cli { at as "--at HH:MM[:SS]", compare as "--compare TIMES" }
 
 PackOptions is cli.Cli {
   out as "-o --out FILE", tolerance as "-t --tolerance SECONDS", profiles as "--profiles N"
@@ -54,7 +55,8 @@ fn run(command: Command) {
   match command {
     :pack(times, options) =>
       pack(times.path(), options.out.path(), options.tolerance, options.profiles)
-    :route(packed, streets, options) => route(packed.path(), streets, options.at.seconds)
+    :route(packed, streets, options) =>
+      route(packed.path(), streets, options.at.seconds, options.compare?.path())
   }
 }
 
@@ -75,25 +77,37 @@ fn pack(source: Path, out: Path, tolerance: Seconds, max_profiles: Size) {
   print(packed.summary())
 }
 
-fn route(packed: Path, names: [Text], start: Size) {
-  days = read_route(packed, names)
-  trip = itinerary.plan(names, days, start) catch closed {
-    fail Failure.refused("{packed}: {closed.name} is closed all day")
+fn route(packed: Path, names: [Text], start: Size, original: Path?) {
+  (days, tolerance) = route_in_packed(packed, names)
+  trip = itinerary.plan(names, days, start) catch e { fail never_open(packed, e.name) }
+  if original is some(source) {
+    originals = route_in_table(source, names)
+    report = trip.comparison(originals, tolerance) catch e { fail never_open(source, e.name) }
+    print(report)
+  } else {
+    print(trip.report())
   }
-
-  print(trip.report())
 }
 
-// Decodes only the streets that are named.
-fn read_route(packed: Path, names: [Text]) -> List<Day> {
+// Decodes only the streets that are named. It also returns the file's tolerance.
+fn route_in_packed(packed: Path, names: [Text]) -> (List<Day>, Seconds) {
   bytes = io.read(packed) catch e { fail Failure.cannot_start("{e}") }
   {
     file = packfile.open(bytes)
-    names.map(name => file.find(name) else fail no_such_street(packed, name))
+    (names.map(name => file.find(name) else fail no_such_street(packed, name)), file.tolerance)
   } catch packfile.Unreadable(reason) {
     fail Failure.refused("{packed}: {reason.message}")
   }
 }
+
+fn route_in_table(source: Path, names: [Text]) -> List<Day> {
+  streets = read_table(source)
+  var rows = Map<Str, Int>()
+  for row, street in streets { rows[street.name] = row }
+  names.map(name => streets[rows.get(name) else fail no_such_street(source, name)].times)
+}
+
+fn never_open(file: Path, name: Str) -> Failure { :refused("{file}: {name} is closed all day") }
 
 fn no_such_street(file: Path, name: Str) -> Failure {
   :refused("{file}: no street is named {name}")

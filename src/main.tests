@@ -146,3 +146,43 @@ test "route refuses what it can't time" with scenarios {
     }
   })
 }
+
+test "a comparison shows how far the file drifts from the original" with scenarios {
+  with_packed_city(() => {
+    stdout = """
+      street  wait  enter     drive  leave     original  difference
+      Akarsu     -  12:00:00  1m40s  12:01:40  12:01:42         -2s
+      Moda       -  12:01:40  5m00s  12:06:40  12:06:42         -2s
+      Total: 6m40s, arriving at 12:06:40.
+      By the original table: 6m42s, arriving at 12:06:42 (difference -2s).
+
+      """
+    expect run_command("route city.pack --at 12:00 Akarsu Moda --compare city.csv")
+      == CommandResult { stdout }
+  })
+}
+
+test "a comparison tells a correction from an error of packing" with scenarios {
+  with_packed_city(() => {
+    totals = """
+      Total: 16m00s, arriving at 17:46:00.
+      By the original table: 1h23m20s, arriving at 18:53:20 (difference -1h07m20s).
+      By the corrected table: 16m00s, arriving at 17:46:00 (difference 0s).
+
+      """
+    expect run_command("route city.pack --at 17:30 Bahariye --compare city.csv").stdout
+      .ends_with(totals)
+  })
+}
+
+test "a comparison with some other table says so" with scenarios {
+  with_packed_city(() => {
+    report = run_command("route city.pack --at 09:00 Akarsu --compare village.csv").stdout
+    expect report.contains("(difference +1m31s).\nThe file wasn't packed from this table: Akarsu ")
+    expect run_command("route city.pack --at 09:00 Moda --compare village.csv")
+      == error(1, "village.csv: no street is named Moda")
+    write_file("shut.csv", table_of([Street { name: "Moda", times: closed_all_day() }]))
+    expect run_command("route city.pack --at 09:00 Moda --compare shut.csv")
+      == error(1, "shut.csv: Moda is closed all day")
+  })
+}
