@@ -6,7 +6,7 @@ import ./clock
 import ./corrections
 import ./day { Day, Seconds }
 import ./itinerary
-import ./packfile
+import ./packfile { PackedFile, Unreadable }
 import ./packing
 import ./timetable { Street }
 
@@ -14,6 +14,7 @@ import ./timetable { Street }
 type Command =
   | pack(times: cli.File, PackOptions)  // correct a CSV table of times, and pack it
   | route(packed: cli.File, streets: StreetNames, RouteOptions)  // time a route from a packed file
+  | unpack(packed: cli.File)  // print the stored times as a CSV table
 
 data PackOptions {
   out: cli.File,           // the packed file to write
@@ -57,6 +58,7 @@ fn run(command: Command) {
       pack(times.path(), options.out.path(), options.tolerance, options.profiles)
     :route(packed, streets, options) =>
       route(packed.path(), streets, options.at.seconds, options.compare?.path())
+    :unpack(packed) => unpack(packed.path())
   }
 }
 
@@ -91,13 +93,9 @@ fn route(packed: Path, names: [Text], start: Size, original: Path?) {
 
 // Decodes only the streets that are named. It also returns the file's tolerance.
 fn route_in_packed(packed: Path, names: [Text]) -> (List<Day>, Seconds) {
-  bytes = io.read(packed) catch e { fail Failure.cannot_start("{e}") }
-  {
-    file = packfile.open(bytes)
+  with_packed(packed, file => {
     (names.map(name => file.find(name) else fail no_such_street(packed, name)), file.tolerance)
-  } catch packfile.Unreadable(reason) {
-    fail Failure.refused("{packed}: {reason.message}")
-  }
+  })
 }
 
 fn route_in_table(source: Path, names: [Text]) -> List<Day> {
@@ -111,6 +109,24 @@ fn never_open(file: Path, name: Str) -> Failure { :refused("{file}: {name} is cl
 
 fn no_such_street(file: Path, name: Str) -> Failure {
   :refused("{file}: no street is named {name}")
+}
+
+fn unpack(packed: Path) {
+  // The whole table is decoded first, so that damage can't leave one that looks complete.
+  text = with_packed(packed, file => {
+    var lines = timetable.header_line()
+    for index in 0..file.street_count() { lines.add(file.street_at(index).line()) }
+    lines
+  })
+
+  print(text)
+}
+
+fn with_packed<T: Owned>(packed: Path, use: fn(PackedFile) -> T fails Unreadable | Failure) -> T {
+  bytes = io.read(packed) catch e { fail Failure.cannot_start("{e}") }
+  use(packfile.open(bytes)) catch Unreadable(reason) {
+    fail Failure.refused("{packed}: {reason.message}")
+  }
 }
 
 fn read_table(source: Path) -> List<Street> {

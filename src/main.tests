@@ -95,6 +95,7 @@ test "whatever fails, the packed file is the old one or the new one" with scenar
 table Concurrent | arguments: Str {
   pack_city      | "pack city.csv -o both.pack"
   pack_village   | "pack village.csv -o both.pack"
+  unpack         | "unpack both.pack"
 }
 
 test "two commands at once act as if one ran after the other" (
@@ -184,5 +185,27 @@ test "a comparison with some other table says so" with scenarios {
     write_file("shut.csv", table_of([Street { name: "Moda", times: closed_all_day() }]))
     expect run_command("route city.pack --at 09:00 Moda --compare shut.csv")
       == error(1, "shut.csv: Moda is closed all day")
+  })
+}
+
+test "unpack prints the stored times, in the order of the names" with scenarios {
+  with_packed_city(() => {
+    // At noon, the shared profile lies between Akarsu's shape and Moda's.
+    stdout = table_of([
+      Street { name: "Akarsu", times: flat_but(100, [(32, 200)]) },
+      Street { name: "Bahariye", times: flat_but(60, [(69, 1860), (70, 960)]) },
+      Street { name: "Moda", times: flat_but(300, [(32, 600), (40, none), (41, none), (48, 301)]) },
+      Street { name: "Yasak", times: closed_all_day() },
+    ])
+    expect run_command("unpack city.pack") == CommandResult { stdout }
+    expect run_command("unpack city.csv") == error(1, "city.csv: this isn't a packed file")
+  })
+}
+
+test "a table with no streets packs and unpacks" with scenarios {
+  with_tool(() => {
+    write_file("empty.csv", table_of([]))
+    expect run_command("pack empty.csv -o empty.pack").stdout.contains("Packed 0 streets")
+    expect run_command("unpack empty.pack") == CommandResult { stdout: table_of([]) }
   })
 }
