@@ -1,0 +1,137 @@
+#!/usr/bin/env python3
+"""Packs a made-up city with the built program, and checks the file with a reader of its own.
+
+The reader, the correction and the timing here are written from FORMAT.md and README.md. For a
+larger city, pass the number of streets.
+"""
+import collections
+import math
+import os
+import random
+import subprocess
+import sys
+import zlib
+
+STREETS = int(sys.argv[1]) if len(sys.argv) > 1 else 20_000
+SHAPES = 24
+TOLERANCE = 5
+
+
+def make_city(rng):
+    """Most streets follow one of a few shapes, with noise. 1% are odd, and 3% close for a while."""
+    def shape():
+        peaks = [(rng.uniform(*hours) * 4, rng.uniform(3, 8), rng.uniform(0.2, 1.5))
+                 for hours in [(7, 10), (16, 20)]]
+        return [1 + sum(height * math.exp(-((q - at) / width) ** 2) for at, width, height in peaks)
+                for q in range(96)]
+
+    shapes, city = [shape() for _ in range(SHAPES)], {}
+    for number in range(STREETS):
+        base = 8 + min(rng.lognormvariate(3.5, 0.9), 600)
+        day = [round(base * factor + rng.uniform(-3, 3)) for factor in rng.choice(shapes)]
+        if rng.random() < 0.01:
+            day[rng.randrange(96)] += rng.randrange(100, 4000)
+        if rng.random() < 0.03:
+            start = rng.randrange(96)
+            for q in range(start, start + rng.choice([1, 8, 32])):
+                day[q % 96] = None
+        city[f"{number}. Sokak"] = day
+    return city
+
+
+def corrected(day):
+    if max(time or 0 for time in day) <= 900:
+        return day
+    return [None if day[q] is None else
+            min(900 * wait + day[(q + wait) % 96]
+                for wait in range(96) if day[(q + wait) % 96] is not None)
+            for q in range(96)]
+
+
+def decode(data):
+    assert data[:5] == b"STPK\x01" and zlib.crc32(data[:-4]) == int.from_bytes(data[-4:], "little")
+    at = 5
+
+    def take(size):
+        nonlocal at
+        at += size
+        return data[at - size:at]
+
+    def number(size):
+        return int.from_bytes(take(size), "little")
+
+    def column():
+        count, width = number(4), number(1)
+        bits = take((count * width + 7) // 8)
+        return [int.from_bytes(bits[bit // 8:bit // 8 + 5], "little") >> bit % 8 & (1 << width) - 1
+                for bit in range(0, count * width, width)]
+
+    assert number(2) == TOLERANCE
+    names = take(number(4))
+    ends, bases, profiles, closures, shared, own, patterns = [column() for _ in range(7)]
+    assert at == len(data) - 4
+    city = {}
+    for start, end, base, profile, closure in zip([0] + ends, ends, bases, profiles, closures):
+        first = profile * 96
+        if first < len(shared):
+            day = [(base * share + 32767) // 65535 for share in shared[first:first + 96]]
+        else:
+            day = own[first - len(shared):first - len(shared) + 96]
+        closed = patterns[closure * 96:closure * 96 + 96]
+        city[names[start:end].decode()] = [None if shut else time for shut, time in zip(closed, day)]
+    return city, collections.Counter(profile for profile in profiles if profile * 96 < len(shared))
+
+
+def arrival(days, now):
+    for day in days:
+        while day[now // 900 % 96] is None:
+            now += 1
+        this = now // 900
+        following = next(q for q in range(this + 1, this + 97) if day[q % 96] is not None)
+        change = day[following % 96] - day[this % 96]
+        now += day[this % 96] + change * (now - this * 900) // ((following - this) * 900)
+    return clock(now % 86400) + (f"+{now // 86400}d" if now >= 86400 else "")
+
+
+def clock(seconds):
+    return f"{seconds // 3600:02}:{seconds // 60 % 60:02}:{seconds % 60:02}"
+
+
+def run(*arguments):
+    return subprocess.check_output([os.environ["PROGRAM"], *arguments], encoding="utf-8")
+
+
+rng = random.Random(1)
+given = make_city(rng)
+with open("city.csv", "w") as table:
+    print("street", *(clock(q * 900)[:5] for q in range(96)), sep=",", file=table)
+    for name, day in given.items():
+        print(name, *("closed" if time is None else time for time in day), sep=",", file=table)
+
+report = run("pack", "city.csv", "-o", "city.pack", "-t", str(TOLERANCE)).splitlines()
+with open("city.pack", "rb") as packed:
+    stored, sharers = decode(packed.read())
+print(*report[-6:], sep="\n")
+
+assert stored.keys() == given.keys()
+corrections = []
+for name, day in given.items():
+    assert corrected(stored[name]) == stored[name], name
+    for q, (was, wanted, kept) in enumerate(zip(day, corrected(day), stored[name])):
+        assert kept is None if was is None else abs(kept - wanted) <= TOLERANCE, (name, q)
+        if was != wanted:
+            corrections.append(f"corrected {name} at {clock(q * 900)[:5]}: {was}s -> {wanted}s")
+assert corrections and report[:-6] == corrections
+
+# A packer that made every street an exception would pass all of the above. This counts only the
+# most used profiles, since in a large city even the odd streets have twins to share with.
+assert sum(count for _, count in sharers.most_common(2 * SHAPES)) >= 0.988 * STREETS
+assert min(sharers.values()) >= 2
+assert os.path.getsize("city.pack") * 12 < os.path.getsize("city.csv")
+
+for _ in range(3):
+    route, start = rng.sample(list(given), 300), rng.randrange(86400)
+    totals = run("route", "city.pack", "--at", clock(start), "--compare", "city.csv", *route)
+    totals = totals.splitlines()[1 + len(route):]
+    assert totals[0].endswith(f"arriving at {arrival([stored[name] for name in route], start)}.")
+    assert f"arriving at {arrival([given[name] for name in route], start)} (" in totals[1]
