@@ -1,6 +1,7 @@
 // Times a street or a route from any second. Times count seconds from the midnight before setting
 // off, so they go on past 24:00.
 import ./day { Day, in_order, quarter_seconds, quarters, wait_between }
+import ./profile { is_faithful }
 
 // A courier who finds the street closed waits, and so enters after arriving.
 pub data Crossing { arrive: Int, enter: Int, leave: Int }
@@ -120,6 +121,53 @@ pub proof fn later_never_leaves_earlier(street: Day, early: Int, late: Int) {
     line_rises(exact_exit(street, a), exact_exit(street, b), 0, into_first, (b - a) * 900)
     line_rises(exact_exit(street, c), exact_exit(street, d), 0, into_second, (d - c) * 900)
   }
+}
+
+// A courier who trusts the file waits exactly as long as the table says, and is never out by more
+// than the tolerance on a street, even between the times that are stored.
+pub proof fn faithful_at_every_second(stored: Day, wanted: Day, tolerance: Int, arrive: Int) {
+  require is_faithful(stored, wanted, tolerance), arrive >= 0
+  claim if cross(wanted, arrive) is some(real) {
+    cross(stored, arrive) is some(told)
+      and told.enter == real.enter
+      and real.leave - tolerance <= told.leave <= real.leave + tolerance
+  }
+
+  from = next_open(wanted, arrive / 900) else return
+  to = next_open(wanted, from + 1) else return
+  prove next_open(stored, arrive / 900) == from
+  prove next_open(stored, from + 1) == to
+  lines_stay_close(
+    (exact_exit(stored, from), exact_exit(stored, to)),
+    (exact_exit(wanted, from), exact_exit(wanted, to)),
+    tolerance,
+    max(arrive - from * 900, 0),
+    (to - from) * 900,
+  )
+}
+
+proof fn lines_stay_close(a: (Int, Int), b: (Int, Int), gap: Int, elapsed: Int, span: Int) {
+  require b.0 - gap <= a.0 <= b.0 + gap, b.1 - gap <= a.1 <= b.1 + gap, 0 <= elapsed < span
+  claim (exact_between(a.0, a.1, elapsed, span) - exact_between(b.0, b.1, elapsed, span)).abs()
+    <= gap
+
+  line_is_below(a, b, gap, elapsed, span)
+  line_is_below(b, a, gap, elapsed, span)
+}
+
+proof fn line_is_below(a: (Int, Int), b: (Int, Int), gap: Int, elapsed: Int, span: Int) {
+  require a.0 <= b.0 + gap, a.1 <= b.1 + gap, 0 <= elapsed < span
+  claim exact_between(a.0, a.1, elapsed, span) <= exact_between(b.0, b.1, elapsed, span) + gap
+
+  prove (b.0 + gap - a.0) * (span - elapsed) >= 0
+  prove (b.1 + gap - a.1) * elapsed >= 0
+
+  floor_is_below((a.1 - a.0) * elapsed, (b.1 - b.0) * elapsed, b.0 + gap - a.0, span)
+}
+
+proof fn floor_is_below(x: Int, y: Int, gap: Int, span: Int) {
+  require span > 0, x <= y + gap * span
+  claim x.floor_div(span) <= y.floor_div(span) + gap
 }
 
 proof fn exits_rise(street: Day, early: Int, late: Int) {
