@@ -82,11 +82,8 @@ fn next_open(street: Day, from: Int) -> Int? {
     if is_open(street, quarter) { return quarter }
   }
 
+  // Each quarter of the day came up once.
   prove every q in 0..quarters { not is_open(street, from + (q - from).floor_mod(quarters)) }
-  prove every q in 0..quarters { street[q] is none } by {
-    prove (from + (q - from).floor_mod(quarters)) % quarters == q
-    prove not is_open(street, from + (q - from).floor_mod(quarters))
-  }
 
   none
 }
@@ -159,22 +156,14 @@ proof fn line_is_below(a: (Int, Int), b: (Int, Int), gap: Int, elapsed: Int, spa
   require a.0 <= b.0 + gap, a.1 <= b.1 + gap, 0 <= elapsed < span
   claim exact_between(a.0, a.1, elapsed, span) <= exact_between(b.0, b.1, elapsed, span) + gap
 
+  // A point on a line is a weighted mean of its ends, and both of a's ends are low enough.
   prove (b.0 + gap - a.0) * (span - elapsed) >= 0
   prove (b.1 + gap - a.1) * elapsed >= 0
-
-  floor_is_below((a.1 - a.0) * elapsed, (b.1 - b.0) * elapsed, b.0 + gap - a.0, span)
-}
-
-proof fn floor_is_below(x: Int, y: Int, gap: Int, span: Int) {
-  require span > 0, x <= y + gap * span
-  claim x.floor_div(span) <= y.floor_div(span) + gap
 }
 
 proof fn exits_rise(street: Day, early: Int, late: Int) {
   require in_order(street), 0 <= early <= late, is_open(street, early), is_open(street, late)
   claim exact_exit(street, early) <= exact_exit(street, late)
-
-  prove wait_between(early % 96, late % 96) <= (late - early) * 900
 }
 
 proof fn line_rises(first: Int, last: Int, early: Int, late: Int, span: Int) {

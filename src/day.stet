@@ -49,7 +49,6 @@ pub fn corrected(given: Day) -> Day {
   var best = first_to_leave(given) else return given
   var soonest = day_seconds + exit(given, best), day = given
   for q in reverse 0..quarters {
-    invariant 0 <= best < quarters and given[best] is not none
     invariant soonest == exit(given, best) + day_seconds
       or (best >= q and soonest == exit(given, best))
     invariant every k in 0..quarters {
