@@ -17,3 +17,9 @@ SPEC.md is a brief, so these were decided without the owner.
 
 ## Other rules
 - Every day is the same, so 00:00 follows 23:45.
+- Names are matched byte for byte, so case matters. An empty or repeated name, a control character in a name and an empty cell are refused, and the first mistake stops the run.
+- A route is any list of streets. The table has no map, so nothing checks that they join up. A route through a street that's closed all day is refused.
+- A street gets the profile with the smallest worst error, and a profile is kept only if two streets or more use it. In a large table the search works on samples, so it can miss a rare shape, whose streets then stay exceptions.
+- The same table and options give the same file, whatever the order of the rows.
+- `pack` refuses to write over its own table. If only the closing summary can't be printed, it exits with 3 though the file was saved.
+- `--compare` says so if a street on the route shows that the file came from another table, and still exits with 0.
