@@ -30,8 +30,15 @@ fn two_digits(text: Str, below: Int) -> Int? {
   if text.size == 2 and number < below { number } else { none }
 }
 
+pub spec fn quarter_spelling(quarter: Int) -> [u8] {
+  minutes = quarter * 15
+  zero_padded(minutes / 60, 2) + ":" + zero_padded(minutes % 60, 2)
+}
+
 // The time at which a quarter hour starts, such as 08:15.
 pub fn quarter_text(quarter: Int) -> Text {
+  claim if quarter >= 0 { result.bytes == quarter_spelling(quarter) }
+
   "{(quarter / 4).zero_pad(2)}:{(quarter % 4 * 15).zero_pad(2)}"
 }
 
