@@ -39,6 +39,21 @@ PackOptions is cli.Cli {
 // Each case holds the message for the user.
 type Failure = refused(Text) | cannot_start(Text) | write_failed(Text)
 
+// A file is saved only where the command line said. It stores the table that was named there, at
+// the tolerance that was asked for, and that same table's corrections have all been printed.
+claim before io.save(path, bytes, _) {
+  any cli.read<Command>(_, _, _, _, _) returned :pack(times, options) {
+    path == options.out.path() and any read_table(source) returned streets {
+      source == times.path()
+        and packing.stores(bytes, streets, options.tolerance)
+        and any io.write_stdout(text) returned _ { text == corrections.full_report(streets) }
+    }
+  }
+}
+
+// There's no other way to write a file, so none can be left half written.
+claim never uses files except [files.read, io.save]
+
 fn main() -> u8 {
   command = cli.read<Command>("streetpack") catch e { return cli.report(e) }
   run(command) catch failure {
@@ -69,6 +84,7 @@ fn pack(source: Path, out: Path, tolerance: Seconds, max_profiles: Size) {
   }
 
   claim before io.save(_, bytes, _) { last packing.pack returned packed and bytes == packed.bytes }
+  claim if succeeds { io.save returned _ }
 
   is_source = io.is_same_file(source, out) catch e { fail Failure.cannot_start("{e}") }
   if is_source { fail Failure.cannot_start("--out would overwrite the table") }

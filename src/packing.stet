@@ -28,10 +28,11 @@ pub fn Packed.summary(self) -> Text {
     """
 }
 
-// Whether a reader of these bytes finds just these streets, each true to its corrected day.
+// Whether a reader of these bytes finds just these streets, each true to its corrected day, and the
+// tolerance to hold them to.
 pub spec fn stores(bytes: [u8], streets: [Street], tolerance: Int) -> Bool {
   file = opened(bytes) else return false
-  file.street_count() == streets.size and every street in streets {
+  file.tolerance == tolerance and file.street_count() == streets.size and every street in streets {
     stored_day(file, street.name) is some(stored)
       and is_faithful(stored, day.corrected(street.times), tolerance)
   }
@@ -106,7 +107,7 @@ fn read_back(bytes: [u8], streets: [Street], tolerance: Seconds) -> Int? {
   claim if result is not none { stores(bytes, streets, tolerance) }
 
   file = try opened(bytes)
-  if file.street_count() != streets.size { return none }
+  if file.tolerance != tolerance or file.street_count() != streets.size { return none }
   var worst = 0
   for street in streets {
     stored = try stored_day(file, street.name)

@@ -35,6 +35,11 @@ test "reading back notices a wrong time, a wrong closure, and a lost or extra st
   expect read_back(bytes, [], 5) is none
 }
 
+test "reading back notices a file that states another tolerance" {
+  streets = [Street { name: "a", times: flat(100) }]
+  expect read_back(pack(streets, each(4, 6), 255).bytes, streets, 5) is none
+}
+
 // Few shapes, so that streets often share one.
 data Sketch { length: u8, is_evening: Bool, is_noisy: Bool, changes: List<(Quarter, Seconds?)> }
 
