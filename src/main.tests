@@ -63,6 +63,34 @@ test "pack follows its options" with scenarios {
   })
 }
 
+// Flat streets, and some with a bump of each size. Which of those can share depends on the
+// tolerance.
+fn bumpy_streets() -> List<Street> {
+  List.filled_by(60, i => {
+    times = if i < 30 { flat(100) } else { flat_but(100, [(i, Seconds(71 + i))]) }
+    Street { name: "street {i}", times }
+  })
+}
+
+test "pack uses all of the tolerance and no more, which is 5 seconds by default" with scenarios {
+  (option, tolerance) = each(("", 5), ("-t 0", 0), ("-t 4", 4), ("--tolerance 9", 9))
+  with_tool(() => {
+    write_file("bumpy.csv", table_of(bumpy_streets()))
+    expect run_command("pack bumpy.csv -o a {option}").stdout
+      .ends_with("largest error:         {tolerance}s\n")
+    bytes = read_file_bytes("a") else []
+    file = packfile.open(bytes)
+    var worst = 0
+    for street in bumpy_streets() {
+      for q, time in file.find(street.name) else panic("the street is lost") {
+        worst = max(worst, (Int(time else 0) - Int(street.times[q] else 0)).abs())
+      }
+    }
+
+    expect worst == tolerance and file.tolerance == tolerance
+  })
+}
+
 test "pack leaves every file alone when it can't go ahead" with scenarios {
   with_tool(() => {
     write_file("old", "kept")

@@ -30,6 +30,24 @@ awk 'BEGIN {
 expect_exit 0 "$PROGRAM" pack times.csv -o times.pack
 expect_text out 'corrected İnönü Caddesi at 08:00: 2000s -> 960s'
 
+# These 300 pairs of twins each have their own shape, so only the limit on profiles holds them back.
+{
+  head -n 1 times.csv
+  awk 'BEGIN {
+    for (street = 0; street < 600; street++) {
+      pair = int(street / 2)
+      printf "street %d", street
+      for (q = 0; q < 96; q++) printf ",%d", q == pair % 96 ? 200 * (1 + int(pair / 96)) : 100
+      printf "\n"
+    }
+  }'
+} > twins.csv
+
+expect_exit 0 "$PROGRAM" pack twins.csv -o twins.pack
+expect_text out 'shared profiles:       255'
+expect_exit 0 "$PROGRAM" pack twins.csv -o twins.pack --profiles 1000
+expect_text out 'shared profiles:       300'
+
 expect_exit 2 "$PROGRAM" pack missing -o times.pack
 expect_text err 'no such file or folder'
 
