@@ -9,15 +9,22 @@ pub data Crossing { arrive: Int, enter: Int, leave: Int }
 // The street at this position in the route never opens.
 pub data NeverOpen { position: Size }
 
+pub spec fn never_opens(street: Day) -> Bool {
+  every q in 0..quarters { street[q] is none }
+}
+
+// Whether there's a crossing for each street, which is timed from when the one before is left.
+pub spec fn is_timing(crossings: [Crossing], route: [Day], start: Int) -> Bool {
+  crossings.size == route.size and every i in 0..route.size {
+    arrive = if i == 0 { start } else { crossings[i - 1].leave }
+    arrive >= 0 and cross(route[i], arrive) == crossings[i]
+  }
+}
+
 pub fn cross_all(route: [Day], start: Int) -> List<Crossing> {
   require start >= 0
-  claim if succeeds { result.size == route.size }
-  claim if succeeds {
-    every i in 0..route.size {
-      arrive = if i == 0 { start } else { result[i - 1].leave }
-      arrive >= 0 and cross(route[i], arrive) == result[i]
-    }
-  }
+  claim if succeeds { is_timing(result, route, start) }
+  claim fails == any street in route { never_opens(street) }
 
   var crossings = List<Crossing>(), now = start
   for position, street in route {
@@ -117,6 +124,46 @@ pub proof fn later_never_leaves_earlier(street: Day, early: Int, late: Int) {
     exits_rise(street, b, c)
     line_rises(exact_exit(street, a), exact_exit(street, b), 0, into_first, (b - a) * 900)
     line_rises(exact_exit(street, c), exact_exit(street, d), 0, into_second, (d - c) * 900)
+  }
+}
+
+// Setting off later never gets a courier out of any street of a route earlier.
+pub proof fn later_start_never_ends_earlier(route: [Day], early: Int, late: Int) {
+  require route.all(street => in_order(street)), 0 <= early <= late
+  claim if cross_all(route, early) returns first and cross_all(route, late) returns second {
+    every i in 0..route.size { first[i].leave <= second[i].leave }
+  }
+
+  if cross_all(route, early) returns first and cross_all(route, late) returns second {
+    prove every i in 0..route.size { first[i].leave <= second[i].leave } by {
+      stays_behind(route, first, second, early, late, i)
+    }
+  }
+}
+
+// Whoever leaves one street no earlier also reaches the next one no earlier.
+proof fn stays_behind(
+  route: [Day],
+  first: [Crossing],
+  second: [Crossing],
+  early: Int,
+  late: Int,
+  position: Int,
+) {
+  require route.all(street => in_order(street)), 0 <= early <= late, 0 <= position < route.size
+  require is_timing(first, route, early), is_timing(second, route, late)
+  decreases position
+  claim first[position].leave <= second[position].leave
+
+  if position == 0 {
+    later_never_leaves_earlier(route[0], early, late)
+  } else {
+    stays_behind(route, first, second, early, late, position - 1)
+    later_never_leaves_earlier(
+      route[position],
+      first[position - 1].leave,
+      second[position - 1].leave,
+    )
   }
 }
 

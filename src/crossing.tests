@@ -38,3 +38,26 @@ test "setting off a second later never ends a route earlier" (
     previous = end
   }
 }
+
+data Sketch { usual: Seconds, changes: List<(Quarter, Seconds?)> }
+
+type Route = List<Sketch> where 1 <= it.size <= 6
+
+test "nor on a route of different streets, with one that's about to close" (
+  sketches: Route,
+  around: Quarter,
+) {
+  var route: List<Day> = [flat_but(300, [((around + 1) % 96, none)])]
+  for sketch in sketches {
+    var street = flat_but(sketch.usual, sketch.changes)
+    street[around] = street[around] else sketch.usual  // It opens at least once.
+    route.push(day.corrected(street))
+  }
+
+  var previous = cross_all(route, around * 900)
+  for start in around * 900..=(around + 3) * 900 by 10 {
+    crossings = cross_all(route, start)
+    expect every i in 0..route.size { previous[i].leave <= crossings[i].leave }
+    previous = crossings
+  }
+}
