@@ -47,9 +47,9 @@ pub fn cross(street: Day, arrive: Int) -> Crossing? {
 
   // Nobody enters a closed street, and nobody waits at an open one.
   claim if result is some(crossing) {
-    is_open(street, crossing.enter / 900)
+    street[crossing.enter / 900 % 96] is not none
       and (crossing.enter == arrive or crossing.enter % 900 == 0)
-      and every q in arrive / 900..crossing.enter / 900 { not is_open(street, q) }
+      and every q in arrive / 900..crossing.enter / 900 { street[q % 96] is none }
   }
 
   // At the start of an open quarter, the street takes just what its day says.
@@ -100,6 +100,41 @@ fn between(first: Int, last: Int, elapsed: Int, span: Int) -> Int {
   require 0 <= elapsed < span
 
   first + ((last - first) * elapsed).floor_div(span)
+}
+
+// A courier who enters in quarter `first` takes a time on the straight line from that quarter's to
+// the next open one's, rounded down.
+pub proof fn runs_in_a_straight_line(street: Day, arrive: Int, first: Int, second: Int) {
+  require arrive >= 0, 0 <= first < second
+  require every q in first + 1..second { street[q % 96] is none }
+  claim if cross(street, arrive) is some(crossing)
+      and crossing.enter / 900 == first
+      and street[first % 96] is some(from_time)
+      and street[second % 96] is some(to_time) {
+    rise = (Int(to_time) - Int(from_time)) * (crossing.enter - first * 900)
+    crossing.leave - crossing.enter == Int(from_time) + rise.floor_div((second - first) * 900)
+  }
+
+  from = next_open(street, arrive / 900) else return
+  to = next_open(street, from + 1) else return
+  from_time = street[first % 96] else return
+  to_time = street[second % 96] else return
+  if from != first { return }
+  prove to == second
+  drive_is_on_the_line(
+    first * 900,
+    Int(from_time),
+    Int(to_time),
+    max(arrive - from * 900, 0),
+    (to - from) * 900,
+  )
+}
+
+// The line between two exits is the line between their travel times, plus the time of entry.
+proof fn drive_is_on_the_line(start: Int, first: Int, last: Int, elapsed: Int, span: Int) {
+  require 0 <= elapsed < span
+  claim exact_between(start + first, start + span + last, elapsed, span)
+    == start + elapsed + first + ((last - first) * elapsed).floor_div(span)
 }
 
 pub proof fn later_never_leaves_earlier(street: Day, early: Int, late: Int) {
