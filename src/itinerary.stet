@@ -3,15 +3,25 @@ import unicode
 import ./clock { duration_text, time_text }
 import ./crossing { Crossing }
 import ./day { Day, Seconds }
-import ./profile
+import ./profile { is_faithful }
 
-// There's a day and a crossing for each name.
-pub type Itinerary { names: List<Text>, days: List<Day>, start: Size, crossings: List<Crossing> }
+pub type Itinerary {
+  pub readonly names: List<Text>,
+  pub readonly days: List<Day>,
+  pub readonly start: Size,
+  crossings: List<Crossing>,
+}
+  claim @names.size == @days.size and crossing.is_timing(@crossings, @days, @start)
 
 pub data ClosedAllDay { name: Text }
 
 pub fn plan(names: [Text], days: [Day], start: Size) -> Itinerary {
   require names.size == days.size
+  claim if succeeds {
+    result.names == names and result.days == days and result.start == start
+  }
+
+  claim fails == any times in days { crossing.never_opens(times) }
 
   crossings = crossing.cross_all(days, start) catch closed {
     fail ClosedAllDay { name: names[closed.position] }
@@ -27,6 +37,9 @@ pub fn Itinerary.report(self) -> Text {
 // Sets this trip beside the same one by the original table. Each runs on its own clock, so a
 // difference includes what was carried over from the streets before.
 pub fn Itinerary.comparison(self, originals: [Day], tolerance: Seconds) -> Text {
+  require originals.size == @names.size
+  claim if succeeds { result.ends_with(@mismatch_warning(originals, tolerance)) }
+
   original = plan(@names, originals, @start)
   var rows = @rows()
   rows[0].append(["original", "difference"])
@@ -44,16 +57,34 @@ pub fn Itinerary.comparison(self, originals: [Day], tolerance: Seconds) -> Text 
     text.add("By the corrected table: {@versus(plan(@names, fixed, @start))}.\n")
   }
 
+  text + @mismatch_warning(originals, tolerance)
+}
+
+// Whether packing the original could have stored this day.
+spec fn could_come_from(stored: Day, original: Day, tolerance: Int) -> Bool {
+  is_faithful(stored, day.corrected(original), tolerance)
+}
+
+// Empty, unless a street shows that the file came from another table. It names the first that does.
+fn Itinerary.mismatch_warning(self, originals: [Day], tolerance: Seconds) -> Text {
+  require originals.size == @names.size
+  claim result.is_empty()
+    == every i in 0..@names.size { could_come_from(@days[i], originals[i], tolerance) }
+
+  claim result.is_empty() or any i in 0..@names.size {
+    result
+        == "The file wasn't packed from this table: {@names[i]} differs by more than packing allows.\n"
+      and not could_come_from(@days[i], originals[i], tolerance)
+      and every k in 0..i { could_come_from(@days[k], originals[k], tolerance) }
+  }
+
   for i, name in @names {
-    if profile.faithful_error(@days[i], fixed[i], tolerance) is none {
-      text.add(
-        "The file wasn't packed from this table: {name} differs by more than packing allows.\n"
-      )
-      break
+    if profile.faithful_error(@days[i], day.corrected(originals[i]), tolerance) is none {
+      return "The file wasn't packed from this table: {name} differs by more than packing allows.\n"
     }
   }
 
-  text
+  ""
 }
 
 fn Itinerary.versus(self, other: Itinerary) -> Text {

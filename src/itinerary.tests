@@ -1,0 +1,43 @@
+import ./samples { flat, flat_but }
+
+fn three_streets() -> Itinerary {
+  plan(["a", "b", "c"], [flat(100), flat(100), flat(100)], 0) catch _ { panic("they're open") }
+}
+
+fn last_line(text: Str) -> Text { text.lines().last() else "" }
+
+test "any street of the route can show that the file came from another table" {
+  position = each(0..3)
+  var originals: List<Day> = [flat(100), flat(100), flat(100)]
+
+  // The route is over by noon, so its own times can't give these away.
+  originals[position] = flat_but(100, [(48, each(some(Seconds(94)), some(Seconds(106)), none))])
+  name = ["a", "b", "c"][position]
+  expect last_line(three_streets().comparison(originals, 5))
+    == "The file wasn't packed from this table: {name} differs by more than packing allows."
+}
+
+test "times that are off by just the tolerance get no warning" {
+  expect three_streets().comparison([flat(95), flat(105), flat(105)], 5) == """
+    street  wait  enter     drive  leave     original  difference
+    a          -  00:00:00  1m40s  00:01:40  00:01:35         +5s
+    b          -  00:01:40  1m40s  00:03:20  00:03:20          0s
+    c          -  00:03:20  1m40s  00:05:00  00:05:05         -5s
+    Total: 5m00s, arriving at 00:05:00.
+    By the original table: 5m05s, arriving at 00:05:05 (difference -5s).
+
+    """
+}
+
+test "only the first street that differs is named" {
+  text = three_streets().comparison([flat(100), flat(9), flat(9)], 5)
+  expect text.count("wasn't packed") == 1 and last_line(text).contains(": b differs")
+}
+
+test "a correction on any street of the route adds the total by the corrected table" {
+  var originals: List<Day> = [flat(100), flat(100), flat(100)]
+  originals[each(0..3)] = flat_but(100, [(48, 1001)])
+  trip = plan(["a", "b", "c"], originals.map(times => day.corrected(times)), 0)
+  expect last_line(trip.comparison(originals, 0))
+    == "By the corrected table: 5m00s, arriving at 00:05:00 (difference 0s)."
+}
