@@ -4,8 +4,8 @@ import io
 import system
 import ./clock
 import ./corrections
-import ./day { Day, Seconds }
-import ./itinerary
+import ./day { Day, Seconds, in_order }
+import ./itinerary { Itinerary }
 import ./packfile { PackedFile, Unreadable }
 import ./packing
 import ./timetable { Street }
@@ -54,6 +54,44 @@ claim before io.save(path, bytes, _) {
 // There's no other way to write a file, so none can be left half written.
 claim never uses files except [files.read, io.save]
 
+// A trip that's shown is the one that was asked for, and is timed by what the named file stores.
+claim before Itinerary.report(trip) { was_asked_for(trip) }
+claim before Itinerary.comparison(trip, _, _) { was_asked_for(trip) }
+
+// It's compared with the named table's own rows for its streets.
+claim before Itinerary.comparison(trip, originals, _) {
+  any cli.read<Command>(_, _, _, _, _) returned :route(_, _, options) {
+    any read_table(source) returned streets {
+      options.compare is some(file)
+        and source == file.path()
+        and are_rows(originals, trip.names, streets)
+    }
+  }
+}
+
+spec fn are_rows(days: [Day], names: [Text], streets: [Street]) -> Bool {
+  days.size == names.size and every i in 0..names.size {
+    any street in streets { street.name == names[i] and street.times == days[i] }
+  }
+}
+
+spec fn was_asked_for(trip: Itinerary) -> Bool {
+  any cli.read<Command>(_, _, _, _, _) returned :route(packed, names, options) {
+    trip.names == names
+      and trip.start == options.at.seconds
+      and were_read(trip.days, names, packed.path())
+  }
+}
+
+// Whether these are the file's days for these names. They're in order, whoever wrote the file.
+spec fn were_read(days: [Day], names: [Text], packed: Path) -> Bool {
+  days.size == names.size and any io.read(path, _) returned bytes {
+    path == packed and every i in 0..names.size {
+      packing.day_in(bytes, names[i]) == days[i] and in_order(days[i])
+    }
+  }
+}
+
 fn main() -> u8 {
   command = cli.read<Command>("streetpack") catch e { return cli.report(e) }
   run(command) catch failure {
@@ -96,6 +134,14 @@ fn pack(source: Path, out: Path, tolerance: Seconds, max_profiles: Size) {
 }
 
 fn route(packed: Path, names: [Text], start: Size, original: Path?) {
+  claim if succeeds and original is none {
+    last Itinerary.report returned report and print(report) returned _
+  }
+
+  claim if succeeds and original is not none {
+    last Itinerary.comparison returned report and print(report) returned _
+  }
+
   (days, tolerance) = route_in_packed(packed, names)
   trip = itinerary.plan(names, days, start) catch e { fail never_open(packed, e.name) }
   if original is some(source) {
@@ -115,9 +161,18 @@ fn route_in_packed(packed: Path, names: [Text]) -> (List<Day>, Seconds) {
 }
 
 fn route_in_table(source: Path, names: [Text]) -> List<Day> {
+  claim if succeeds {
+    any read_table(path) returned streets { path == source and are_rows(result, names, streets) }
+  }
+
   streets = read_table(source)
   var rows = Map<Str, Int>()
-  for row, street in streets { rows[street.name] = row }
+  for row, street in streets {
+    invariant every name, at in rows { 0 <= at < streets.size and streets[at].name == name }
+
+    rows[street.name] = row
+  }
+
   names.map(name => streets[rows.get(name) else fail no_such_street(source, name)].times)
 }
 

@@ -216,6 +216,23 @@ test "a comparison with some other table says so" with scenarios {
   })
 }
 
+test "a comparison holds every street to the tolerance that the file was packed at" with scenarios {
+  (noon, is_noticed) = each((Seconds(108), false), (Seconds(109), true))
+  with_tool(() => {
+    first = Street { name: "a", times: flat(50) }
+    write_file("old.csv", table_of([first, Street { name: "b", times: flat(100) }]))
+    write_file("new.csv", table_of([
+      Street { name: "b", times: flat_but(100, [(48, noon)]) },
+      first,
+    ]))
+    expect run_command("pack old.csv -o old.pack -t 8").exit_code == 0
+    outcome = run_command("route old.pack --at 09:00 a b a --compare new.csv")
+    warning = "The file wasn't packed from this table: b differs by more than packing allows.\n"
+    expect outcome.exit_code == 0
+    expect outcome.stdout.ends_with("(difference 0s).\n{if is_noticed { warning } else { "" }}")
+  })
+}
+
 test "unpack prints the stored times, in the order of the names" with scenarios {
   with_packed_city(() => {
     // At noon, the shared profile lies between Akarsu's shape and Moda's.
