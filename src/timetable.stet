@@ -6,7 +6,11 @@ import ./clock
 import ./day { Day, Seconds, quarters }
 
 // Names are printed in reports, where a control character could forge a line.
-pub type Name = Text where not it.is_empty() and it.bytes.all(byte => byte >= ' ' and byte != 0x7f)
+pub type Name = Text where not it.is_empty() and not has_control_character(it)
+
+fn has_control_character(text: Str) -> Bool {
+  text.chars.any(char => Int(char) < 0x20 or 0x7f <= Int(char) <= 0x9f)
+}
 
 pub data Street { name: Name, times: Day }
 

@@ -41,6 +41,20 @@ test "other mistakes are refused with their line" {
     .starts_with("line 3: ")
 }
 
+test "a control character is refused in a name, even one from beyond ASCII" {
+  // Some readers start a new line at 0x85, and a terminal can take 0x9b for an escape.
+  code = each(u32(0), 0x1b, 0x1f, 0x7f, 0x80, 0x85, 0x9b, 0x9f)
+  control = Char.of(code) else panic("it's a character")
+  expect mistake_in(header_line() + row("a{control}b", "1"))
+    == "line 2: the street's name is empty or has a control character"
+}
+
+test "any other name is kept byte for byte" {
+  // The UTF-8 of Ç and ş ends in 0x87 and 0x9f, which aren't control characters there.
+  name = each("Çarşı", " a ", "~", "a\u{a0}b", "closed", "street", "#1", "=1")
+  expect read_table(header_line() + row(name, "60")).map(street => street.name) == [name]
+}
+
 test "a street that's written reads back the same" (street: Street) {
   expect read_table(header_line() + street.line()) == [street]
 }
