@@ -54,6 +54,17 @@ pub fn Reader.new() -> Reader {
 }
 
 pub fn Reader.add_line(edit self, text: [u8]) {
+  // Each row after the header adds its street, or else is refused. No other street is touched.
+  claim if succeeds {
+    if old @has_header and csv.LineReader.add_line returned :row {
+      @streets.last() is some(street)
+        and is_row_of(@rows.row, street)
+        and @streets == old @streets + [street]
+    } else {
+      @streets == old @streets
+    }
+  }
+
   outcome = @rows.add_line(text)
   line = @rows.line
   match outcome {
@@ -74,6 +85,8 @@ pub fn Reader.add_line(edit self, text: [u8]) {
 
 // Returns the streets in the order of their rows.
 pub fn Reader.finish(take self) -> List<Street> {
+  claim if succeeds { result == old @streets }
+
   if @rows.end() is :invalid(kind) { fail Mistake { line: @rows.line, problem: :not_csv(kind) } }
   if not @has_header { fail Mistake { line: 1, problem: :bad_header } }
   take @streets
@@ -85,7 +98,28 @@ fn header() -> List<Text> {
   cells
 }
 
+spec fn is_time(cell: Str) -> Bool {
+  cell == "closed" or (cell.parse_digits(10) is some(number) and number <= 65535)
+}
+
+// Whether the street has the row's name, and each of its closures and times in the right quarter.
+spec fn is_row_of(cells: [Text], street: Street) -> Bool {
+  cells.size == 97 and street.name == cells[0] and every q in 0..96 {
+    if street.times[q] is some(time) {
+      cells[q + 1].parse_digits(10) == Int(time)
+    } else {
+      cells[q + 1] == "closed"
+    }
+  }
+}
+
 fn parse_row(cells: [Text]) -> Street {
+  claim if succeeds { is_row_of(cells, result) }
+  claim succeeds
+    == (cells.size == 97
+      and Name.of(cells[0]) is not none
+      and every q in 0..96 { is_time(cells[q + 1]) })
+
   if cells.size != 1 + quarters { fail Problem.wrong_cell_count(cells.size) }
   name = Name.of(cells[0]) else fail Problem.bad_name
   var times: Day = [none; quarters]
