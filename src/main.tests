@@ -1,4 +1,5 @@
 // These tests run the real main on a simulated machine.
+import crc
 import server/scenarios {
   CommandResult, check_all_or_nothing, check_concurrent, read_file, read_file_bytes, run_command,
   start_command, write_file,
@@ -244,6 +245,17 @@ test "unpack prints the stored times, in the order of the names" with scenarios 
     ])
     expect run_command("unpack city.pack") == CommandResult { stdout }
     expect run_command("unpack city.csv") == error(1, "city.csv: this isn't a packed file")
+  })
+}
+
+test "unpack prints nothing from a file whose last street is damaged" with scenarios {
+  with_packed_city(() => {
+    var bytes = read_file_bytes("city.pack") else []
+    bytes[bytes.find_bytes("Yasak") else 0] = 0xff
+    bytes.truncate(bytes.size - 4)
+    bytes.put_le32(crc.crc32(0, bytes))
+    write_file("forged.pack", bytes)
+    expect run_command("unpack forged.pack") == error(1, "forged.pack: this file is damaged")
   })
 }
 

@@ -31,6 +31,13 @@ pub type PackedFile {
 
 // Checks the checksum and the outline. What the columns hold is checked as each street is read.
 pub fn open(bytes: [u8]) -> PackedFile fails Unreadable {
+  claim if succeeds {
+    bytes.size >= 9
+      and bytes.starts_with("STPK")
+      and bytes[4] == 1
+      and bytes.le32(bytes.size - 4) == crc.crc32(0, bytes[..bytes.size - 4])
+  }
+
   if not bytes.starts_with(signature) { fail :not_packed }
   if bytes.size < signature.size + 1 + 4 { fail :damaged }
   if bytes[signature.size] != version { fail :other_version }
@@ -69,6 +76,8 @@ pub fn PackedFile.find(self, name: Str) -> Day? fails Unreadable {
 }
 
 pub fn PackedFile.street_at(self, index: Size) -> Street fails Unreadable {
+  claim if succeeds { in_order(result.times) }
+
   text = @name_at(index).utf8() else fail :damaged
   name = Name.of(text) else fail :damaged
   Street { name, times: @times_at(index) }

@@ -2,12 +2,19 @@ import ./samples { flat_but }
 
 // A file that's put together by hand from FORMAT.md. "a" and "ccc" share a profile, "bb" has its
 // own, and "ccc" is closed at 00:15.
-fn sample_body(own_peak: u32 = 700, last_profile: u32 = 0) -> List<u8> {
-  var out = concat(["STPK", [1, 5, 0], [6, 0, 0, 0], "abbccc"])
-  column.put(edit out, [1, 3, 6])
-  column.put(edit out, [100, 0, 31])
+fn sample_body(
+  own_peak: u32 = 700,
+  last_profile: u32 = 0,
+  last_letter: u8 = 'c',
+  last_end: u32 = 6,
+  last_base: u32 = 31,
+  last_closure: u32 = 1,
+) -> List<u8> {
+  var out = concat(["STPK", [1, 5, 0], [6, 0, 0, 0], "abbcc", [last_letter]])
+  column.put(edit out, [1, 3, last_end])
+  column.put(edit out, [100, 0, last_base])
   column.put(edit out, [0, 1, last_profile])
-  column.put(edit out, [0, 0, 1])
+  column.put(edit out, [0, 0, last_closure])
   column.put(edit out, List.filled_by(96, q => if q == 32 { u32(65535) } else { 32768 }))
   column.put(edit out, List.filled_by(96, q => if q == 70 { own_peak } else { 7 }))
   column.put(edit out, List.filled_by(192, i => if i == 97 { u32(1) } else { 0 }))
@@ -53,4 +60,31 @@ test "a good checksum doesn't excuse extra bytes, a missing profile or times out
   expect open(no_profile).find("ccc") fails :damaged
   too_steep = sealed(sample_body(own_peak: 908))
   expect open(too_steep).find("bb") fails :damaged
+}
+
+test "a good checksum doesn't excuse a body that's cut short" {
+  body = sample_body()
+  for size in 5..body.size { expect refusal(sealed(body[..size])) == :damaged }
+}
+
+test "a street with an impossible number or name is damaged, and isn't misread" {
+  bodies = [
+    sample_body(last_profile: 2),
+    sample_body(last_closure: 2),
+    sample_body(last_base: 65536 + 31),
+    sample_body(last_base: 2000),  // This falls by 1,000 seconds in a quarter hour.
+    sample_body(last_end: 2),
+    sample_body(last_end: 3),
+    sample_body(last_end: 7),
+    sample_body(last_letter: '\n'),
+    sample_body(last_letter: 0xff),
+  ]
+  bytes = sealed(bodies[each(0..9)])
+  expect open(bytes).street_at(0).name == "a"
+  expect open(bytes).street_at(2) fails :damaged
+}
+
+test "an own time that's too large for the format is damaged, and doesn't wrap around" {
+  bytes = sealed(sample_body(own_peak: 65536 + 7))
+  expect open(bytes).find("bb") fails :damaged
 }

@@ -45,12 +45,23 @@ pub fn faithful_error(stored: Day, wanted: Day, tolerance: Seconds) -> Int? {
 }
 
 pub fn closures_of(times: Day) -> Closures {
+  claim every q in 0..quarters { result[q] == (times[q] is none) }
+
   var closures = [false; quarters]
   for q in 0..quarters { closures[q] = times[q] is none }
   closures
 }
 
 pub fn expand(profile: Profile, base: Seconds, closures: Closures) -> Day {
+  // Packing and reading back both call this, so only FORMAT.md's formula can show a slip in it.
+  claim every q in 0..quarters {
+    if closures[q] {
+      result[q] is none
+    } else {
+      result[q] is some(time) and Int(time) == (Int(base) * Int(profile[q]) + 32767) / 65535
+    }
+  }
+
   var times: Day = [none; quarters]
   for q in 0..quarters {
     if not closures[q] { times[q] = Seconds(scaled(base, profile[q])) }
