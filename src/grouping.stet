@@ -22,11 +22,18 @@ spec fn is_safe(storage: Storage, profiles: [Profile], times: Day, tolerance: In
   }
 }
 
+spec fn sharers_of(number: Int, storage: [Storage]) -> Int {
+  storage.count(choice => choice is :shared(used, _) and used == number)
+}
+
 pub fn group(days: [Day], tolerance: Seconds, max_profiles: Size) -> Grouping {
   claim result.profiles.size <= max_profiles and result.storage.size == days.size
   claim every i in 0..days.size {
     is_safe(result.storage[i], result.profiles, days[i], tolerance)
   }
+
+  // A profile is kept only if two streets or more use it.
+  claim every number in 0..result.profiles.size { sharers_of(number, result.storage) >= 2 }
 
   // Streets can desert a profile for one that was found later, so this drops the profiles that are
   // no longer shared, and chooses again.
@@ -42,9 +49,15 @@ pub fn group(days: [Day], tolerance: Seconds, max_profiles: Size) -> Grouping {
 // Picks the profile with the smallest worst error, and the earliest of those that tie.
 fn choose(profiles: [Profile], times: Day, tolerance: Seconds) -> Storage {
   claim is_safe(result, profiles, times, tolerance)
+  claim (result is :own) == every shape in profiles { profile.fit(shape, times, tolerance) is none }
 
   var storage = Storage.own, allowed = tolerance
   for number, shape in profiles {
+    invariant if storage is :own {
+      allowed == tolerance
+        and every k in 0..number { profile.fit(profiles[k], times, tolerance) is none }
+    }
+
     found = profile.fit(shape, times, allowed) else continue
     storage = :shared(number, found.base)
     if found.error == 0 { break }
@@ -56,9 +69,17 @@ fn choose(profiles: [Profile], times: Day, tolerance: Seconds) -> Storage {
 
 fn still_shared(profiles: [Profile], storage: [Storage]) -> List<Profile> {
   claim result.size <= profiles.size
+  claim if result.size == profiles.size {
+    every number in 0..profiles.size { sharers_of(number, storage) >= 2 }
+  }
 
   var sharers = List.filled(profiles.size, 0), kept = List<Profile>()
-  for choice in storage {
+  for at, choice in storage {
+    invariant sharers.size == profiles.size
+    invariant every number in 0..profiles.size {
+      sharers[number] == sharers_of(number, storage[..at])
+    }
+
     if choice is :shared(number, _) { sharers[number] += 1 }
   }
 
