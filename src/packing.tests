@@ -1,5 +1,6 @@
 import random
 import tasks
+import ./timetable
 import ./samples { Quarter, closed_all_day, flat, flat_but, rush_hour }
 
 fn sample_streets() -> List<Street> {
@@ -43,11 +44,7 @@ test "reading back notices a file that states another tolerance" {
 // Few shapes, so that streets often share one.
 data Sketch { length: u8, is_evening: Bool, is_noisy: Bool, changes: List<(Quarter, Seconds?)> }
 
-test "any table packs, and keeps its closures, order and tolerance" (
-  sketches: List<Sketch>,
-  tolerance: Seconds,
-  max_profiles: u8,
-) {
+fn sketched(sketches: [Sketch]) -> List<Street> {
   var streets = List<Street>(), rng = random.new(3)
   for i, sketch in sketches {
     peak = if sketch.is_evening { 72 } else { 32 }
@@ -56,6 +53,15 @@ test "any table packs, and keeps its closures, order and tolerance" (
     streets.push(Street { name: "street {i}", times })
   }
 
+  streets
+}
+
+test "any table packs, and keeps its closures, order and tolerance" (
+  sketches: List<Sketch>,
+  tolerance: Seconds,
+  max_profiles: u8,
+) {
+  streets = sketched(sketches)
   packed = pack(streets, tolerance, max_profiles)
   file = packfile.open(packed.bytes)
   for street in streets {
@@ -67,6 +73,26 @@ test "any table packs, and keeps its closures, order and tolerance" (
         expect Int(time) <= 900 + Int(next)
       }
     }
+  }
+}
+
+test "the order of any table's rows makes no difference" (sketches: List<Sketch>, seed: u64) {
+  streets = sketched(sketches)
+  var shuffled = copy streets, rng = random.new(seed)
+  rng.shuffle(edit shuffled)
+  expect pack(shuffled, 5, 255) == pack(streets, 5, 255)
+}
+
+test "any names are found again, and are listed in byte order with their own days" (
+  names: List<timetable.Name>,
+) {
+  distinct = Set.of(names).keys()
+  streets =
+    List.filled_by(distinct.size, i => Street { name: distinct[i], times: flat(Seconds(i)) })
+  bytes = pack(streets, 0, 255).bytes
+  file = packfile.open(bytes)
+  for index, street in streets.sorted_by(street => street.name.bytes) {
+    expect file.street_at(index) == street and file.find(street.name) == street.times
   }
 }
 

@@ -5,6 +5,7 @@ The reader, the correction and the timing here are written from FORMAT.md and RE
 larger city, pass the number of streets.
 """
 import collections
+import filecmp
 import math
 import os
 import random
@@ -97,16 +98,24 @@ def clock(seconds):
     return f"{seconds // 3600:02}:{seconds // 60 % 60:02}:{seconds % 60:02}"
 
 
+def table_lines(streets):
+    yield ",".join(["street", *(clock(q * 900)[:5] for q in range(96))]) + "\n"
+    for name, day in streets:
+        yield ",".join([name, *("closed" if time is None else str(time) for time in day)]) + "\n"
+
+
+def save_table(path, streets):
+    with open(path, "w") as table:
+        table.writelines(table_lines(streets))
+
+
 def run(*arguments):
     return subprocess.check_output([os.environ["PROGRAM"], *arguments], encoding="utf-8")
 
 
 rng = random.Random(1)
 given = make_city(rng)
-with open("city.csv", "w") as table:
-    print("street", *(clock(q * 900)[:5] for q in range(96)), sep=",", file=table)
-    for name, day in given.items():
-        print(name, *("closed" if time is None else time for time in day), sep=",", file=table)
+save_table("city.csv", given.items())
 
 report = run("pack", "city.csv", "-o", "city.pack", "-t", str(TOLERANCE)).splitlines()
 with open("city.pack", "rb") as packed:
@@ -114,14 +123,28 @@ with open("city.pack", "rb") as packed:
 print(*report[-6:], sep="\n")
 
 assert stored.keys() == given.keys()
-corrections = []
+corrections, worst = [], 0
 for name, day in given.items():
     assert corrected(stored[name]) == stored[name], name
     for q, (was, wanted, kept) in enumerate(zip(day, corrected(day), stored[name])):
         assert kept is None if was is None else abs(kept - wanted) <= TOLERANCE, (name, q)
+        worst = max(worst, abs((kept or 0) - (wanted or 0)))
         if was != wanted:
             corrections.append(f"corrected {name} at {clock(q * 900)[:5]}: {was}s -> {wanted}s")
 assert corrections and report[:-6] == corrections
+assert report[-5:] == [
+    f"Packed {STREETS:,} streets into {os.path.getsize('city.pack'):,} bytes.",
+    f"  shared profiles:       {len(sharers):,}",
+    f"  streets that share:    {sum(sharers.values()):,}",
+    f"  exceptions:            {STREETS - sum(sharers.values()):,}",
+    f"  largest error:         {worst}s",
+]
+assert run("unpack", "city.pack") == "".join(table_lines(sorted(stored.items())))
+
+# At this size the search works on samples and on several cores, and neither may change the file.
+save_table("shuffled.csv", rng.sample(list(given.items()), STREETS))
+run("pack", "shuffled.csv", "-o", "shuffled.pack", "-t", str(TOLERANCE))
+assert filecmp.cmp("city.pack", "shuffled.pack", shallow=False)
 
 # A packer that made every street an exception would pass all of the above. This counts only the
 # most used profiles, since in a large city even the odd streets have twins to share with.
@@ -135,3 +158,4 @@ for _ in range(3):
     totals = totals.splitlines()[1 + len(route):]
     assert totals[0].endswith(f"arriving at {arrival([stored[name] for name in route], start)}.")
     assert f"arriving at {arrival([given[name] for name in route], start)} (" in totals[1]
+    assert not any("wasn't packed" in line for line in totals)
