@@ -69,6 +69,11 @@ claim before Itinerary.comparison(trip, originals, _) {
   }
 }
 
+// The comparison goes by the tolerance that the file states.
+claim before Itinerary.comparison(_, _, tolerance) {
+  every io.read(_, _) returned bytes { packing.tolerance_in(bytes) == tolerance }
+}
+
 spec fn are_rows(days: [Day], names: [Text], streets: [Street]) -> Bool {
   days.size == names.size and every i in 0..names.size {
     any street in streets { street.name == names[i] and street.times == days[i] }

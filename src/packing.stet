@@ -41,6 +41,8 @@ pub spec fn stores(bytes: [u8], streets: [Street], tolerance: Int) -> Bool {
 // What a reader of these bytes finds under this name.
 pub spec fn day_in(bytes: [u8], name: Str) -> Day? { stored_day(try opened(bytes), name) }
 
+pub spec fn tolerance_in(bytes: [u8]) -> Seconds? { opened(bytes)?.tolerance }
+
 // Takes the streets as they were given, whose names have to differ, and stores them corrected.
 pub fn pack(streets: [Street], tolerance: Seconds, max_profiles: Size) -> Packed {
   claim stores(result.bytes, streets, tolerance)

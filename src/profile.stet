@@ -26,10 +26,19 @@ pub spec fn is_faithful(stored: Day, wanted: Day, tolerance: Int) -> Bool {
   }
 }
 
+spec fn error_at(stored: Day, wanted: Day, q: Int) -> Int {
+  if not (0 <= q < 96) { return 0 }
+  (Int(stored[q] else 0) - Int(wanted[q] else 0)).abs()
+}
+
 // Returns the most that any time is off, or none if the stored day won't do.
 pub fn faithful_error(stored: Day, wanted: Day, tolerance: Seconds) -> Int? {
   claim (result is not none) == is_faithful(stored, wanted, tolerance)
   claim if result is some(error) { 0 <= error <= tolerance }
+  claim if result is some(error) {
+    (every q in 0..quarters { error_at(stored, wanted, q) <= error })
+      and (error == 0 or any q in 0..quarters { error_at(stored, wanted, q) == error })
+  }
 
   var worst = 0
   for q in 0..quarters {
