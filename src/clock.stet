@@ -64,3 +64,9 @@ expect quarter_text(0) == "00:00" and quarter_text(95) == "23:45"
 expect time_text(29_730) == "08:15:30" and time_text(86_530) == "00:02:10+1d"
 expect duration_text(59) == "59s" and duration_text(125) == "2m05s"
 expect duration_text(3607) == "1h00m07s"
+expect duration_text(3599) == "59m59s" and duration_text(3600) == "1h00m00s"
+expect duration_text(180_061) == "50h01m01s" and time_text(180_061) == "02:01:01+2d"
+
+test "every second of the day reads back as it's written" {
+  for second in 0..day_seconds { expect parse(time_text(second)) == second }
+}

@@ -23,6 +23,11 @@ test "a street takes the closest profile, and not the first that would do" {
   expect choose(profiles, street, 5) == :shared(1, 16)
 }
 
+test "of profiles that fit equally well, a street takes the first" {
+  shape = profile.shape_of(flat(1))
+  expect choose([shape, shape], flat_but(10, [(32, 16)]), 3) == :shared(0, 13)
+}
+
 test "a profile with fewer than two streets is dropped" {
   profiles = [[u16(1); 96], [u16(2); 96], [u16(3); 96]]
   expect still_shared(profiles, [:shared(0, 1), :shared(2, 1), :own, :shared(2, 1)])

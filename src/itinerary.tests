@@ -41,3 +41,14 @@ test "a correction on any street of the route adds the total by the corrected ta
   expect last_line(trip.comparison(originals, 0))
     == "By the corrected table: 5m00s, arriving at 00:05:00 (difference 0s)."
 }
+
+test "a wait or a difference of one second is shown" {
+  street = flat_but(100, [(0, none)])
+  expect plan(["a"], [street], 899).comparison([flat_but(99, [(0, none)])], 5) == """
+    street  wait  enter     drive  leave     original  difference
+    a         1s  00:15:00  1m40s  00:16:40  00:16:39         +1s
+    Total: 1m41s, arriving at 00:16:40.
+    By the original table: 1m40s, arriving at 00:16:39 (difference +1s).
+
+    """
+}

@@ -259,6 +259,17 @@ test "unpack prints nothing from a file whose last street is damaged" with scena
   })
 }
 
+test "no row is skipped for its name, and the last one needs no line ending" with scenarios {
+  with_tool(() => {
+    // These are in byte order, as unpack prints them.
+    names: List<Text> = [" a", `"b", c`, "#1", "-1", "//", ";", "=1", "closed", "street", "Çarşı"]
+    text = table_of(names.map(name => Street { name, times: flat(9) }))
+    write_file("odd.csv", text.trim_suffix("\n"))
+    expect run_command("pack odd.csv -o odd.pack").exit_code == 0
+    expect run_command("unpack odd.pack") == CommandResult { stdout: text }
+  })
+}
+
 test "a table with no streets packs and unpacks" with scenarios {
   with_tool(() => {
     write_file("empty.csv", table_of([]))

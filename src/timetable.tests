@@ -41,6 +41,11 @@ test "other mistakes are refused with their line" {
     .starts_with("line 3: ")
 }
 
+test "a header whose quarters are in another order is refused, since its times would move" {
+  (right, wrong) = each(("00:00,00:15", "00:15,00:00"), ("23:30,23:45", "23:45,23:30"))
+  expect mistake_in(header_line().replace(right, wrong)).starts_with("line 1: expected the header")
+}
+
 test "a control character is refused in a name, even one from beyond ASCII" {
   // Some readers start a new line at 0x85, and a terminal can take 0x9b for an escape.
   code = each(u32(0), 0x1b, 0x1f, 0x7f, 0x80, 0x85, 0x9b, 0x9f)
