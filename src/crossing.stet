@@ -28,6 +28,10 @@ pub fn cross_all(route: [Day], start: Int) -> List<Crossing> {
 
   var crossings = List<Crossing>(), now = start
   for position, street in route {
+    // The prover finds these by itself, but only after a long search.
+    invariant is_timing(crossings, route[..position], start)
+    invariant now == if position == 0 { start } else { crossings[position - 1].leave }
+
     crossing = cross(street, now) else fail NeverOpen { position }
     crossings.push(crossing)
     now = crossing.leave

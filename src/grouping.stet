@@ -75,7 +75,6 @@ fn still_shared(profiles: [Profile], storage: [Storage]) -> List<Profile> {
 
   var sharers = List.filled(profiles.size, 0), kept = List<Profile>()
   for at, choice in storage {
-    invariant sharers.size == profiles.size
     invariant every number in 0..profiles.size {
       sharers[number] == sharers_of(number, storage[..at])
     }
