@@ -54,6 +54,8 @@ pub fn Reader.new() -> Reader {
 }
 
 pub fn Reader.add_line(edit self, text: [u8]) {
+  claim csv.LineReader.add_line(line: text) called
+
   // Each row after the header adds its street, or else is refused. No other street is touched.
   claim if succeeds {
     if old @has_header and csv.LineReader.add_line returned :row {
