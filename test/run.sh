@@ -30,6 +30,20 @@ awk 'BEGIN {
 expect_exit 0 "$PROGRAM" pack times.csv -o times.pack
 expect_text out 'corrected İnönü Caddesi at 08:00: 2000s -> 960s'
 
+# The report and the packed file can't go to one place, where one would replace or spoil the other.
+for same in out /dev/stdout; do
+  expect_exit 2 "$PROGRAM" pack times.csv -o "$same"
+  expect_text err '--out is where the report is printed'
+  [ ! -s out ]
+done
+
+"$PROGRAM" pack times.csv -o /dev/stdout 2> err | cat > piped
+expect_text err '--out is where the report is printed'
+[ ! -s piped ]
+
+# Throwing both away is a way to check a table.
+"$PROGRAM" pack times.csv -o /dev/null > /dev/null
+
 # These 300 pairs of twins each have their own shape, so only the limit on profiles holds them back.
 {
   head -n 1 times.csv
