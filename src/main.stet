@@ -51,6 +51,17 @@ claim before io.save(path, bytes, _) {
   }
 }
 
+// A save never lands on the table that was read, or on the report, unless that's being thrown away.
+claim before io.save(path, _, _) {
+  (every read_table(source) returned _ { io.is_same_file(source, path) returned false })
+    and (io.is_same_file(standard_output(), path) returned false
+      or io.is_same_file(nowhere(), path) returned true)
+}
+
+fn standard_output() -> Path { "/dev/stdout" }
+
+fn nowhere() -> Path { "/dev/null" }
+
 // There's no other way to write a file, so none can be left half written.
 claim never uses files except [files.read, io.save]
 
