@@ -21,5 +21,5 @@ SPEC.md is a brief, so these were decided without the owner.
 - A route is any list of streets. The table has no map, so nothing checks that they join up. A route through a street that's closed all day is refused.
 - A street gets the profile with the smallest worst error, and a profile is kept only if two streets or more use it. In a large table the search works on samples, so it can miss a rare shape, whose streets then stay exceptions.
 - The same table and options give the same file, whatever the order of the rows.
-- `pack` refuses to write over its own table. If only the closing summary can't be printed, it exits with 3 though the file was saved.
+- `pack` refuses an `--out` that is its own table, or that is where it prints its report, unless that's /dev/null. If only the closing summary can't be printed, it exits with 3 though the file was saved.
 - `--compare` says so if a street on the route shows that the file came from another table, and still exits with 0.

@@ -140,13 +140,19 @@ fn pack(source: Path, out: Path, tolerance: Seconds, max_profiles: Size) {
   claim before io.save(_, bytes, _) { last packing.pack returned packed and bytes == packed.bytes }
   claim if succeeds { io.save returned _ }
 
-  is_source = io.is_same_file(source, out) catch e { fail Failure.cannot_start("{e}") }
-  if is_source { fail Failure.cannot_start("--out would overwrite the table") }
+  refuse_overlap(source, out) catch io.Error(e) { fail Failure.cannot_start("{e}") }
   streets = read_table(source)
   print(corrections.report(streets))
   packed = packing.pack(streets, tolerance, max_profiles)
   io.save(out, packed.bytes) catch e { fail Failure.write_failed("{e}") }
   print(packed.summary())
+}
+
+fn refuse_overlap(source: Path, out: Path) {
+  if io.is_same_file(source, out) { fail Failure.cannot_start("--out would overwrite the table") }
+  if io.is_same_file(standard_output(), out) and not io.is_same_file(nowhere(), out) {
+    fail Failure.cannot_start("--out is where the report is printed")
+  }
 }
 
 fn route(packed: Path, names: [Text], start: Size, original: Path?) {
