@@ -12,6 +12,18 @@ test "streets of one shape share it, and one that it would misstate keeps its ow
   expect grouping.storage == [:shared(0, 200), :own, :shared(0, 600)]
 }
 
+test "identical streets share a profile, even with a time that was corrected before a closure" {
+  var given = flat_but(72, [(62, 65535)])
+  for q in 63..95 { given[q] = none }
+  times = day.corrected(given)
+  expect group([times, times], each(0, 5), 255).profiles.size == 1
+}
+
+test "a street that was corrected shares the profile of one that's two seconds quicker" {
+  profiles = [profile.shape_of(flat_but(60, [(70, 960)]))]
+  expect choose(profiles, flat_but(62, [(70, 962)]), 5) == :shared(0, 960)
+}
+
 test "with no room for profiles, every street keeps its own times" {
   expect group([flat(9), flat(9)], 5, 0) == Grouping { profiles: [], storage: [:own, :own] }
 }
