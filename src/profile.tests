@@ -34,6 +34,33 @@ test "every corrected day fits its own shape exactly" (given: Day) {
   expect fit(shape_of(times), times, 0)?.error == 0
 }
 
+// A corrected jam falls as steeply as the order allows, so a small error there can break the order.
+fn jammed(usual: Int, at: Quarter, closed_for: Int, jam: Seconds) -> Day {
+  var times = flat_but(Seconds(usual), [(at, jam)])
+  for q in at + 1..=at + closed_for { times[q % quarters] = none }
+  day.corrected(times)
+}
+
+type Nudge = Int where -12 <= it <= 12
+type Closure = Int where 0 <= it <= 40
+
+test "a day is refused only if no base would do" (
+  usual: u8,
+  nudge: Nudge,
+  at: Quarter,
+  closed_for: Closure,
+  jam: Seconds,
+  tolerance: u8,
+) {
+  shape = shape_of(jammed(12 + Int(usual), at, closed_for, jam))
+  times = jammed(12 + Int(usual) + nudge, at, closed_for, jam)
+  if fit(shape, times, tolerance) is not none { return }
+  for base in 0..=65535 {
+    stored = expand(shape, Seconds(base), closures_of(times))
+    expect faithful_error(stored, times, tolerance) is none
+  }
+}
+
 test "the range has just the bases that are within the tolerance" (
   usual: u8,
   changes: List<(Quarter, u8?)>,
