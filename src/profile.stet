@@ -1,7 +1,7 @@
 // A profile is the shape of a day. A street that shares it keeps only a base time, which is how
 // long it takes at the profile's slowest. Scaling down from there lets a base in whole seconds
 // reach every time, where scaling up from the fastest would skip some in the rush hour.
-import ./day { Day, Seconds, in_order, quarters }
+import ./day { Day, Seconds, in_order, quarter_seconds, quarters }
 
 pub const whole = 65535
 
@@ -90,9 +90,39 @@ pub fn fit(profile: Profile, times: Day, tolerance: Seconds) -> Fit? {
   }
 
   (low, high) = try base_range(profile, times, tolerance)
-  base = Seconds(unbiased_base(profile, times).clamp(low, high))
+  unbiased = Seconds(unbiased_base(profile, times).clamp(low, high))
+  if fit_at(unbiased, profile, times, tolerance) is some(found) { return found }
+
+  // That base broke the order. A lower one makes every fall gentler.
+  for base in reverse Int(low)..=min(Int(high), steepest_base(profile, times)) {
+    if fit_at(Seconds(base), profile, times, tolerance) is some(found) { return found }
+  }
+
+  none
+}
+
+fn fit_at(base: Seconds, profile: Profile, times: Day, tolerance: Seconds) -> Fit? {
+  claim if result is some(found) {
+    is_faithful(expand(profile, found.base, closures_of(times)), times, tolerance)
+  }
+
   error = try faithful_error(expand(profile, base, closures_of(times)), times, tolerance)
   Fit { base, error }
+}
+
+// Above this base, some fall between open quarters is a whole second more than the wait, and so
+// breaks the order. Just below it, rounding decides, but only for some 70 bases at most.
+fn steepest_base(profile: Profile, times: Day) -> Int {
+  open = List.filled_by(quarters, q => q).filter(q => times[q] is not none)
+  var steepest = 65535
+  for i, q in open {
+    next = open.get(i + 1) else (open[0] + quarters)
+    fall = Int(profile[q]) - Int(profile[next % quarters])
+    wait = (next - q) * quarter_seconds
+    if fall > 0 { steepest = min(steepest, (wait + 1) * whole / fall) }
+  }
+
+  steepest
 }
 
 // The lowest and highest bases that keep every open quarter within the tolerance.

@@ -19,9 +19,14 @@ test "closed quarters don't count against a shape" {
 
 test "a shape within the tolerance is refused if a later entry would leave earlier" {
   shape = shape_of(flat_but(100, [(32, 1003)]))
-  street = flat_but(100, [(32, 1000)])
+  street = flat_but(106, [(32, 1006)])
   expect base_range(shape, street, 5) is not none
   expect fit(shape, street, 5) is none
+}
+
+test "a lower base is taken if that keeps the order, even where only rounding does" {
+  shape = shape_of(flat_but(100, [(32, 1003)]))
+  expect fit(shape, flat_but(100, [(32, 1000)]), 5) == Fit { base: 1000, error: 0 }
 }
 
 test "a day that opens or closes a quarter isn't faithful, whatever the tolerance" {
