@@ -54,6 +54,12 @@ test "a control character is refused in a name, even one from beyond ASCII" {
     == "line 2: the street's name is empty or has a control character"
 }
 
+test "a name can't add a line to the report, or turn its numbers around" {
+  name = each("Moda\u{2028}No times needed correcting.\u{2028}", "Moda\u{202e}")
+  expect mistake_in(header_line() + row(name, "2000"))
+    == "line 2: the street's name is empty or has a control character"
+}
+
 test "any other name is kept byte for byte" {
   // The UTF-8 of Ç and ş ends in 0x87 and 0x9f, which aren't control characters there.
   name = each("Çarşı", " a ", "~", "a\u{a0}b", "closed", "street", "#1", "=1")
