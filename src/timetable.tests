@@ -60,6 +60,24 @@ test "a name can't add a line to the report, or turn its numbers around" {
     == "line 2: the street's name is empty or has a control character"
 }
 
+// Unicode's controls, its line and paragraph separators, and what embeds, overrides or isolates a
+// direction. The marks U+200E, U+200F and U+061C can do no more than a letter can.
+fn steers_the_text_after_it(code: Int) -> Bool {
+  code is 0..=0x1f | 0x7f..=0x9f | 0x2028 | 0x2029 | 0x202a..=0x202e | 0x2066..=0x2069
+}
+
+// In an argument, these stand for bytes that aren't UTF-8, so no route could name such a street.
+fn stands_for_a_byte(code: Int) -> Bool { code is 0x10_fe80..=0x10_feff }
+
+test "of all characters, a name is refused for just those that can't be printed or asked for" {
+  wrong = List.filled_by(0x11_0000, code => code).filter(code => {
+    char = Char.of(u32(code)) else return false
+    (Name.of("a{char}") is none) != (steers_the_text_after_it(code) or stands_for_a_byte(code))
+  })
+
+  expect wrong.map(code => code.hex(4)) == []
+}
+
 test "any other name is kept byte for byte" {
   // The UTF-8 of Ç and ş ends in 0x87 and 0x9f, which aren't control characters there.
   name = each("Çarşı", " a ", "~", "a\u{a0}b", "closed", "street", "#1", "=1")
