@@ -17,7 +17,8 @@ SPEC.md is a brief, so these were decided without the owner.
 
 ## Other rules
 - Every day is the same, so 00:00 follows 23:45.
-- Names are matched byte for byte, so case matters. An empty or repeated name, a control character in a name (U+0000 to U+001F, or U+007F to U+009F) and an empty cell are refused, and the first mistake stops the run.
+- Names are matched byte for byte, so case matters. An empty or repeated name, a control character in a name and an empty cell are refused, and the first mistake stops the run.
+- The control characters are U+0000 to U+001F, U+007F to U+009F, the separators U+2028 and U+2029, the direction controls U+202A to U+202E and U+2066 to U+2069, and U+10FE80 to U+10FEFF, which a command line can't pass. The plain marks U+200E, U+200F and U+061C are allowed.
 - A route is any list of streets. The table has no map, so nothing checks that they join up. A route through a street that's closed all day is refused.
 - A street gets the profile with the smallest worst error, and a profile is kept only if two streets or more use it. In a large table the search works on samples, so it can miss a rare shape, whose streets then stay exceptions.
 - The same table and options give the same file, whatever the order of the rows.

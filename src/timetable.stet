@@ -5,12 +5,15 @@ import system
 import ./clock
 import ./day { Day, Seconds, quarters }
 
-// Names are printed in reports, where a control character could forge a line.
+// Names are printed in reports, where a control character could forge a line or reverse one.
 pub type Name = Text where not it.is_empty() and not has_control_character(it)
 
 fn has_control_character(text: Str) -> Bool {
-  text.chars.any(char => Int(char) < 0x20 or 0x7f <= Int(char) <= 0x9f)
+  text.chars.any(char => char.is_unsafe_to_print() and not is_direction_mark(char))
 }
+
+// These are common in Arabic text, and unlike an override they affect no more than a letter does.
+fn is_direction_mark(char: Char) -> Bool { Int(char) is 0x061c | 0x200e | 0x200f }
 
 pub data Street { name: Name, times: Day }
 
