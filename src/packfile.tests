@@ -88,3 +88,49 @@ test "an own time that's too large for the format is damaged, and doesn't wrap a
   bytes = sealed(sample_body(own_peak: 65536 + 7))
   expect open(bytes).find("bb") fails :damaged
 }
+
+// A file's parts as plain lists, for a test to spoil. Each of its three streets has its own letter.
+data Parts {
+  names: List<u8> = copy "abc".bytes,
+  name_ends: List<u32> = [1, 2, 3],
+  bases: List<u32> = [100, 0, 30],
+  profile_numbers: List<u32> = [0, 1, 0],
+  closure_numbers: List<u32> = [0, 0, 1],
+  shared_profiles: List<u32> = List.filled(96, u32(65535)),
+  own_profiles: List<u32> = List.filled(96, u32(7)),
+  closure_patterns: List<u32> = List.filled_by(192, i => u32(Int(i == 97))),
+}
+
+fn Parts.bytes(self) -> List<u8> {
+  var out = concat(["STPK", [1, 5, 0]])
+  out.put_le32(u32(@names.size))
+  out.extend(@names)
+  column.put(edit out, @name_ends)
+  column.put(edit out, @bases)
+  column.put(edit out, @profile_numbers)
+  column.put(edit out, @closure_numbers)
+  column.put(edit out, @shared_profiles)
+  column.put(edit out, @own_profiles)
+  column.put(edit out, @closure_patterns)
+  sealed(out)
+}
+
+fn all_streets(bytes: [u8]) -> List<Street> {
+  file = open(bytes)
+  var streets = List<Street>()
+  for index in 0..file.street_count() { streets.push(file.street_at(index)) }
+  streets
+}
+
+test "a file that breaks the format is damaged, though each of its streets could be made out" {
+  expect all_streets(Parts {}.bytes()).size == 3
+  forgeries = [
+    Parts { names: copy "cba".bytes },  // No street would be found by its name.
+    Parts { names: copy "aac".bytes },
+    Parts { name_ends: [1, 2] },  // The last street would vanish.
+    Parts { closure_patterns: List.filled_by(192, i => u32(2 * Int(i == 97))) },
+    Parts { bases: [100, 50, 30] },
+    Parts { shared_profiles: List.filled(191, u32(65535)) },
+  ]
+  expect all_streets(forgeries[each(0..6)].bytes()) fails :damaged
+}
