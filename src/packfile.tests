@@ -1,3 +1,4 @@
+import random
 import ./samples { flat_but }
 
 // A file that's put together by hand from FORMAT.md. "a" and "ccc" share a profile, "bb" has its
@@ -133,4 +134,101 @@ test "a file that breaks the format is damaged, though each of its streets could
     Parts { shared_profiles: List.filled(191, u32(65535)) },
   ]
   expect all_streets(forgeries[each(0..6)].bytes()) fails :damaged
+}
+
+// A slow reading of FORMAT.md. This returns the names, or none if the parts don't go together.
+fn Parts.checked_names(self) -> List<List<u8>>? {
+  for numbers in [@bases, @profile_numbers, @closure_numbers] {
+    if numbers.size != @name_ends.size { return none }
+  }
+
+  for days in [@shared_profiles, @own_profiles, @closure_patterns] {
+    if days.size % 96 != 0 { return none }
+  }
+
+  var names = List<List<u8>>(), start = 0
+  for end in @name_ends {
+    names.push(try @names.slice(start, end))
+    start = Int(end)
+  }
+
+  if start != @names.size or names.has([]) { return none }
+  if names.is_sorted() and Set.of(names).size == names.size { names } else { none }
+}
+
+// The day of a street whose name was found above, or none if one of its numbers is impossible.
+fn Parts.checked_day(self, index: Int) -> Day? {
+  base = Int(@bases[index])
+  first = Int(@profile_numbers[index]) * 96
+  var times: Day = [none; 96]
+  for q in 0..96 {
+    closure = try @closure_patterns.get(Int(@closure_numbers[index]) * 96 + q)
+    if closure > 1 or base > 65535 { return none }
+    if @shared_profiles.get(first + q) is some(share) {
+      if share > 65535 { return none }
+      if closure == 0 { times[q] = Seconds((base * Int(share) + 32767) / 65535) }
+    } else {
+      time = try Seconds.of(try @own_profiles.get(first + q - @shared_profiles.size))
+      if base != 0 or (closure == 1 and time != 0) { return none }
+      if closure == 0 { times[q] = time }
+    }
+  }
+
+  if day.is_in_order(times) { times } else { none }
+}
+
+// One to three changes, each of which sets, adds or drops a number in one part.
+fn spoiled(seed: u64) -> Parts {
+  var parts = Parts {}, rng = random.new(seed)
+  for _ in 0..=rng.below(3) {
+    match rng.below(8) {
+      0 => spoil(edit parts.names, "abcd\n".bytes, edit rng)
+      1 => spoil(edit parts.name_ends, odd_numbers, edit rng)
+      2 => spoil(edit parts.bases, odd_numbers, edit rng)
+      3 => spoil(edit parts.profile_numbers, odd_numbers, edit rng)
+      4 => spoil(edit parts.closure_numbers, odd_numbers, edit rng)
+      5 => spoil(edit parts.shared_profiles, odd_numbers, edit rng)
+      6 => spoil(edit parts.own_profiles, odd_numbers, edit rng)
+      else => spoil(edit parts.closure_patterns, odd_numbers, edit rng)
+    }
+  }
+
+  parts
+}
+
+const odd_numbers: List<u32> = [0, 1, 2, 3, 4, 907, 908, 65535, 65536, 0xffff_ffff]
+
+fn spoil<T: Plain>(edit items: List<T>, choices: [T], edit rng: random.Rng) {
+  item = choices[rng.below(choices.size)]
+  match rng.below(8) {
+    0 => items.push(item)
+    1 => _ = items.pop()
+    else => items[rng.below(items.size)] = item
+  }
+}
+
+test "any spoiled file is read just as the format says, or else is damaged" (seed: u64) {
+  parts = spoiled(seed)
+  bytes = parts.bytes()
+  names = parts.checked_names() else {
+    expect refusal(bytes) == :damaged
+    return
+  }
+
+  file = open(bytes)
+  expect file.street_count() == names.size
+  for index, spelling in names {
+    text = spelling.utf8() else panic("the letters are ASCII")
+    if parts.checked_day(index) is some(times) {
+      expect file.find(text) == times
+      if Name.of(text) is some(name) {
+        expect file.street_at(index) == Street { name, times }
+        continue
+      }
+    } else {
+      expect file.find(text) fails :damaged
+    }
+
+    expect file.street_at(index) fails :damaged
+  }
 }
