@@ -1,6 +1,6 @@
 # The packed format, version 1
 
-Numbers are unsigned and little-endian. Streets are numbered from 0 in the byte order of their names, so a name is found by binary search, and one street can be read without reading the others.
+Numbers are unsigned and little-endian. Streets are numbered from 0 in the byte order of their names, which all differ, so a name is found by binary search, and one street can be read without decoding the others.
 
 | Part | Layout |
 |-|-|

@@ -29,7 +29,8 @@ pub type PackedFile {
   closure_patterns: Column,
 }
 
-// Checks the checksum and the outline. What the columns hold is checked as each street is read.
+// Checks the checksum, the outline and the order of the names. A street's own numbers are checked
+// when it's read.
 pub fn open(bytes: [u8]) -> PackedFile fails Unreadable {
   claim if succeeds {
     bytes.size >= 9
@@ -62,7 +63,31 @@ fn outline(body: [u8]) -> PackedFile? {
     closure_patterns: try column.next(edit input),
   }
 
-  if input.is_at_end() { file } else { none }
+  if input.is_at_end() and file.has_whole_columns() and file.has_rising_names() {
+    file
+  } else {
+    none
+  }
+}
+
+fn PackedFile.has_whole_columns(self) -> Bool {
+  by_street = [@bases.count, @profile_numbers.count, @closure_numbers.count]
+  by_quarter = [@shared_profiles.count, @own_profiles.count, @closure_patterns.count]
+  by_street.all(count => count == @name_ends.count)
+    and by_quarter.all(count => count % quarters == 0)
+}
+
+// A binary search can't tell a name that's out of place from one that's missing.
+fn PackedFile.has_rising_names(self) -> Bool {
+  var previous = @names[..0], start = u32(0)
+  for index in 0..@street_count() {
+    end = @name_ends.get(index) else return false
+    name = @names.slice(start, end) else return false
+    if name <= previous { return false }
+    (previous, start) = (name, end)
+  }
+
+  start == @names.size
 }
 
 pub fn PackedFile.street_count(self) -> Size { @name_ends.count }
@@ -100,19 +125,22 @@ fn PackedFile.times_at(self, index: Int) -> Day fails Unreadable {
 
 fn PackedFile.decode(self, index: Int) -> Day? {
   pattern = try row(@closure_patterns, try @closure_numbers.get(index))
+  if pattern.any(flag => flag > 1) { return none }
   var closures: Closures = [false; quarters]
-  for q in 0..quarters { closures[q] = pattern[q] != 0 }
+  for q in 0..quarters { closures[q] = pattern[q] == 1 }
 
+  base = try Seconds.of(try @bases.get(index))
   number = try @profile_numbers.get(index)
   shared_count = @shared_profiles.count / quarters
   if number < shared_count {
-    base = try Seconds.of(try @bases.get(index))
     return profile.expand(try row(@shared_profiles, number), base, closures)
   }
 
+  if base != 0 { return none }
   own = try row(@own_profiles, number - shared_count)
   var times: Day = [none; quarters]
   for q in 0..quarters {
+    if closures[q] and own[q] != 0 { return none }
     if not closures[q] { times[q] = own[q] }
   }
 

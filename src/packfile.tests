@@ -68,19 +68,20 @@ test "a good checksum doesn't excuse a body that's cut short" {
   for size in 5..body.size { expect refusal(sealed(body[..size])) == :damaged }
 }
 
+test "a name that ends in an impossible place spoils the whole file" {
+  expect refusal(sealed(sample_body(last_end: each(2, 3, 7)))) == :damaged
+}
+
 test "a street with an impossible number or name is damaged, and isn't misread" {
   bodies = [
     sample_body(last_profile: 2),
     sample_body(last_closure: 2),
     sample_body(last_base: 65536 + 31),
     sample_body(last_base: 2000),  // This falls by 1,000 seconds in a quarter hour.
-    sample_body(last_end: 2),
-    sample_body(last_end: 3),
-    sample_body(last_end: 7),
     sample_body(last_letter: '\n'),
     sample_body(last_letter: 0xff),
   ]
-  bytes = sealed(bodies[each(0..9)])
+  bytes = sealed(bodies[each(0..6)])
   expect open(bytes).street_at(0).name == "a"
   expect open(bytes).street_at(2) fails :damaged
 }
