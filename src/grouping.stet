@@ -46,7 +46,7 @@ pub fn group(days: [Day], tolerance: Seconds, max_profiles: Size) -> Grouping {
   }
 }
 
-// Picks the profile with the smallest worst error, and the earliest of those that tie.
+// Keeps the first profile that fits, until a later one fits with a smaller worst error.
 fn choose(profiles: [Profile], times: Day, tolerance: Seconds) -> Storage {
   claim is_safe(result, profiles, times, tolerance)
   claim (result is :own) == every shape in profiles { profile.fit(shape, times, tolerance) is none }

@@ -224,7 +224,10 @@ fn with_packed<T: Owned>(packed: Path, use: fn(PackedFile) -> T fails Unreadable
 
 fn read_table(source: Path) -> List<Street> {
   // The streets are just those that the reader found, and no other file is opened for it.
-  claim if succeeds { last timetable.Reader.finish returned streets and result == streets }
+  claim if succeeds {
+    last timetable.Reader.finish returned streets and result == streets
+  }
+
   claim before io.reader(path) { path == source }
 
   var reader = timetable.Reader.new()
