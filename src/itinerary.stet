@@ -4,6 +4,7 @@ import ./clock { duration_text, time_text }
 import ./crossing { Crossing }
 import ./day { Day, Seconds }
 import ./profile { is_faithful }
+import ./reckoning
 
 pub type Itinerary {
   pub readonly names: List<Text>,
@@ -30,8 +31,8 @@ pub fn plan(names: [Text], days: [Day], start: Size) -> Itinerary {
   Itinerary { names, days, start, crossings }
 }
 
-pub fn Itinerary.report(self) -> Text {
-  unicode.format_table(@rows(), [:left, :right, :left, :right]) + "Total: {@total_text()}.\n"
+pub fn Itinerary.report(self, tolerance: Seconds) -> Text {
+  unicode.format_table(@rows(), [:left, :right, :left, :right]) + @outcome(tolerance)
 }
 
 // Sets this trip beside the same one by the original table. Each runs on its own clock, so a
@@ -48,7 +49,7 @@ pub fn Itinerary.comparison(self, originals: [Day], tolerance: Seconds) -> Text 
   }
 
   var text = unicode.format_table(rows, [:left, :right, :left, :right, :left, :left, :right])
-  text.add("Total: {@total_text()}.\n")
+  text.add(@outcome(tolerance))
   text.add("By the original table: {@versus(original)}.\n")
 
   // Otherwise a correction would look like an error of the packing.
@@ -58,6 +59,20 @@ pub fn Itinerary.comparison(self, originals: [Day], tolerance: Seconds) -> Text 
   }
 
   text + @mismatch_warning(originals, tolerance)
+}
+
+// The total, and then any warning that a closing could overturn it.
+fn Itinerary.outcome(self, tolerance: Seconds) -> Text {
+  "Total: {@total_text()}.\n" + @closing_warning(tolerance)
+}
+
+// Empty, unless the file can't tell whether the courier gets into some street before it closes.
+fn Itinerary.closing_warning(self, tolerance: Seconds) -> Text {
+  windows = reckoning.windows(@days, @start, tolerance)
+  closing = reckoning.first_too_near(@days, windows) else return ""
+  end = windows[@days.size]
+  "Too near to call: {@names[closing.position]} closes at {time_text(closing.time)}. "
+    + "The route may end from {time_text(end.early)} to {time_text(end.late)}.\n"
 }
 
 // Whether packing the original could have stored this day.

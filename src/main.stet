@@ -66,7 +66,7 @@ fn nowhere() -> Path { "/dev/null" }
 claim never uses files except [files.read, io.save]
 
 // A trip that's shown is the one that was asked for, and is timed by what the named file stores.
-claim before Itinerary.report(trip) { was_asked_for(trip) }
+claim before Itinerary.report(trip, _) { was_asked_for(trip) }
 claim before Itinerary.comparison(trip, _, _) { was_asked_for(trip) }
 
 // It's compared with the named table's own rows for its streets.
@@ -80,8 +80,11 @@ claim before Itinerary.comparison(trip, originals, _) {
   }
 }
 
-// The comparison goes by the tolerance that the file states.
-claim before Itinerary.comparison(_, _, tolerance) {
+// Its warnings go by the tolerance that the file states.
+claim before Itinerary.report(_, tolerance) { was_stated(tolerance) }
+claim before Itinerary.comparison(_, _, tolerance) { was_stated(tolerance) }
+
+spec fn was_stated(tolerance: Seconds) -> Bool {
   every io.read(_, _) returned bytes { packing.tolerance_in(bytes) == tolerance }
 }
 
@@ -171,7 +174,7 @@ fn route(packed: Path, names: [Text], start: Size, original: Path?) {
     report = trip.comparison(originals, tolerance) catch e { fail never_open(source, e.name) }
     print(report)
   } else {
-    print(trip.report())
+    print(trip.report(tolerance))
   }
 }
 

@@ -234,6 +234,136 @@ test "a comparison holds every street to the tolerance that the file was packed 
   })
 }
 
+fn flat_but_closed(time: Seconds, from: Int, until: Int) -> Day {
+  var times = flat(time)
+  for q in from..until { times[q] = none }
+  times
+}
+
+// The same machine, once a table of streets that close has been packed as t.pack.
+fn with_closing_streets(options: Str, scene: fn()) {
+  with_tool(() => {
+    write_file("t.csv", table_of([
+      Street { name: "Moda", times: flat(100) },
+      Street { name: "Çarşı", times: flat_but_closed(60, 40, 72) },
+      Street { name: "Kısa", times: flat(2) },
+      Street { name: "Gece", times: flat_but_closed(30, 0, 24) },
+      Street { name: "Liman", times: flat_but_closed(40, 12, 16) },
+      Street { name: "Sahil", times: flat(829) },
+      Street { name: "Pazar", times: flat_but_closed(45, 73, 96) },
+    ]))
+    expect run_command("pack t.csv -o t.pack {options}").exit_code == 0
+    scene()
+  })
+}
+
+test "the packed file needs nothing more for the warning" with scenarios {
+  with_closing_streets("", () => {
+    stdout = """
+      No times needed correcting.
+      Packed 7 streets into 357 bytes.
+        shared profiles:       1
+        streets that share:    7
+        exceptions:            0
+        largest error:         0s
+
+      """
+    expect run_command("pack t.csv -o t.pack") == CommandResult { stdout }
+  })
+}
+
+test "route warns if it gets in just before a closing, even past exceptions" with scenarios {
+  with_closing_streets(each("", "--profiles 0"), () => {
+    near = """
+      street  wait  enter     drive  leave
+      Moda       -  09:58:15  1m40s  09:59:55
+      Çarşı      -  09:59:55  1m00s  10:00:55
+      Total: 2m40s, arriving at 10:00:55.
+      Too near to call: Çarşı closes at 10:00:00. The route may end from 10:00:45 to 18:01:05.
+
+      """
+    expect run_command("route t.pack --at 09:58:15 Moda Çarşı") == CommandResult { stdout: near }
+    clear = """
+      street  wait  enter     drive  leave
+      Moda       -  09:58:14  1m40s  09:59:54
+      Çarşı      -  09:59:54  1m00s  10:00:54
+      Total: 2m40s, arriving at 10:00:54.
+
+      """
+    expect run_command("route t.pack --at 09:58:14 Moda Çarşı") == CommandResult { stdout: clear }
+  })
+}
+
+test "route warns if it just misses a closing, and does so before comparing" with scenarios {
+  with_closing_streets("", () => {
+    near = """
+      street      wait  enter     drive  leave     original  difference
+      Moda           -  09:58:24  1m40s  10:00:04  10:00:04          0s
+      Çarşı   7h59m56s  18:00:00  1m00s  18:01:00  18:01:00          0s
+      Total: 8h02m36s, arriving at 18:01:00.
+      Too near to call: Çarşı closes at 10:00:00. The route may end from 10:00:54 to 18:01:05.
+      By the original table: 8h02m36s, arriving at 18:01:00 (difference 0s).
+
+      """
+    expect run_command("route t.pack --at 09:58:24 --compare t.csv Moda Çarşı")
+      == CommandResult { stdout: near }
+    clear = """
+      street      wait  enter     drive  leave
+      Moda           -  09:58:25  1m40s  10:00:05
+      Çarşı   7h59m55s  18:00:00  1m00s  18:01:00
+      Total: 8h02m35s, arriving at 18:01:00.
+
+      """
+    expect run_command("route t.pack --at 09:58:25 Moda Çarşı") == CommandResult { stdout: clear }
+  })
+}
+
+test "route warns of a closing at midnight, and names only the first" with scenarios {
+  with_closing_streets("", () => {
+    stdout = """
+      street  wait  enter        drive  leave
+      Moda       -  23:58:12     1m40s  23:59:52
+      Kısa       -  23:59:52        2s  23:59:54
+      Gece       -  23:59:54       30s  00:00:24+1d
+      Liman      -  00:00:24+1d    40s  00:01:04+1d
+      Total: 2m52s, arriving at 00:01:04+1d.
+      Too near to call: Gece closes at 00:00:00+1d. The route may end from 00:00:47+1d to 06:01:20+1d.
+
+      """
+    expect run_command("route t.pack --at 23:58:12 Moda Kısa Gece Liman")
+      == CommandResult { stdout }
+  })
+}
+
+test "errors from before a wait don't count toward a later closing" with scenarios {
+  with_closing_streets("", () => {
+    stdout = """
+      street    wait  enter      drive  leave
+      Moda         -  17:00:00   1m40s  17:01:40
+      Moda         -  17:01:40   1m40s  17:03:20
+      Çarşı   56m40s  18:00:00   1m00s  18:01:00
+      Sahil        -  18:01:00  13m49s  18:14:49
+      Pazar        -  18:14:49     45s  18:15:34
+      Total: 1h15m34s, arriving at 18:15:34.
+
+      """
+    expect run_command("route t.pack --at 17:00:00 Moda Moda Çarşı Sahil Pazar")
+      == CommandResult { stdout }
+  })
+}
+
+test "the warning goes by the file's tolerance, and not by a reopening" with scenarios {
+  (tolerance, at, ending) = each(
+    (0, "09:58:19", "arriving at 10:00:59.\n"),
+    (0, "09:58:20", "arriving at 18:01:00.\n"),
+    (20, "09:58:00", "closes at 10:00:00. The route may end from 10:00:00 to 18:01:20.\n"),
+    (20, "17:58:20", "arriving at 18:01:00.\n"),
+  )
+  with_closing_streets("-t {tolerance}", () => {
+    expect run_command("route t.pack --at {at} Moda Çarşı").stdout.ends_with(ending)
+  })
+}
+
 test "unpack prints the stored times, in the order of the names" with scenarios {
   with_packed_city(() => {
     // At noon, the shared profile lies between Akarsu's shape and Moda's.

@@ -83,15 +83,41 @@ def decode(data):
     return city, collections.Counter(profile for profile in profiles if profile * 96 < len(shared))
 
 
+def is_closed(day, second):
+    return day[second // 900 % 96] is None
+
+
+def enter_and_leave(day, now):
+    while is_closed(day, now):
+        now += 1
+    this = now // 900
+    following = next(q for q in range(this + 1, this + 97) if day[q % 96] is not None)
+    change = day[following % 96] - day[this % 96]
+    return now, now + day[this % 96] + change * (now - this * 900) // ((following - this) * 900)
+
+
 def arrival(days, now):
     for day in days:
-        while day[now // 900 % 96] is None:
-            now += 1
-        this = now // 900
-        following = next(q for q in range(this + 1, this + 97) if day[q % 96] is not None)
-        change = day[following % 96] - day[this % 96]
-        now += day[this % 96] + change * (now - this * 900) // ((following - this) * 900)
-    return clock(now % 86400) + (f"+{now // 86400}d" if now >= 86400 else "")
+        _, now = enter_and_leave(day, now)
+    return moment(now)
+
+
+def warning(city, route, start):
+    """A list of the one line about a closing that's too near to call, or an empty list."""
+    early, late, near = start, start, None
+    for name in route:
+        day = city[name]
+        near = near or next((f"{name} closes at {moment(second)}"
+                             for second in range(early + 1, late + 1)
+                             if is_closed(day, second) and not is_closed(day, second - 1)), None)
+        entered, left = enter_and_leave(day, early)
+        early, late = max(left - TOLERANCE, entered), enter_and_leave(day, late)[1] + TOLERANCE
+    ends = f"The route may end from {moment(early)} to {moment(late)}."
+    return [f"Too near to call: {near}. {ends}"] if near else []
+
+
+def moment(seconds):
+    return clock(seconds % 86400) + (f"+{seconds // 86400}d" if seconds >= 86400 else "")
 
 
 def clock(seconds):
@@ -157,5 +183,22 @@ for _ in range(3):
     totals = run("route", "city.pack", "--at", clock(start), "--compare", "city.csv", *route)
     totals = totals.splitlines()[1 + len(route):]
     assert totals[0].endswith(f"arriving at {arrival([stored[name] for name in route], start)}.")
-    assert f"arriving at {arrival([given[name] for name in route], start)} (" in totals[1]
+    near = warning(stored, route, start)
+    assert totals[1:1 + len(near)] == near
+    by_original = totals[1 + len(near)]
+    assert f"arriving at {arrival([given[name] for name in route], start)} (" in by_original
     assert not any("wasn't packed" in line for line in totals)
+
+# Few streets ever close, so these routes keep to those that do, and reach their second street at
+# about the time it closes. The last runs for many days.
+closing, warned = [name for name, day in given.items() if None in day], set()
+for length in [5] * 60 + [3000]:
+    route = rng.choices(closing, k=length)
+    first, second = stored[route[0]], stored[route[1]]
+    quarter = next(q for q in range(96) if second[q] is None and second[q - 1] is not None)
+    start = (quarter * 900 - (first[quarter - 1] or 0) + rng.randint(-10, 10)) % 86400
+    lines = run("route", "city.pack", "--at", clock(start), *route).splitlines()
+    near = warning(stored, route, start)
+    assert lines[2 + length:] == near
+    warned.add(bool(near))
+assert warned == {True, False}
