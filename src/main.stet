@@ -233,9 +233,23 @@ fn read_table(source: Path) -> List<Street> {
 
   claim before io.reader(path) { path == source }
 
+  // That one reader is finished only once it has taken every line, and none is read another way.
+  claim timetable.Reader.new.calls.size <= 1
+  claim before timetable.Reader.finish(_) {
+    io.Reader.each_line returned _ and timetable.Reader.add_line never failed
+  }
+
+  claim never uses files except [io.reader, io.Reader.each_line]
+
   var reader = timetable.Reader.new()
   {
-    io.reader(source).each_line(system.no_limit, line => reader.add_line(line))
+    io.reader(source).each_line(system.no_limit, line => {
+      // Every line goes to the reader, whatever it holds.
+      claim timetable.Reader.add_line(_, line) called
+
+      reader.add_line(line)
+    })
+
     reader.finish()
   } catch e {
     match e {

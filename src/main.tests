@@ -400,6 +400,58 @@ test "no row is skipped for its name, and the last one needs no line ending" wit
   })
 }
 
+// Three streets, of which the one at this position has a name of this many letters.
+fn table_with_long_name(position: Int, letters: Size) -> Text {
+  var names: List<Text> = ["A", "B"]
+  names.insert(position, "x".repeat(letters))
+  table_of(names.map(name => Street { name, times: flat(60) }))
+}
+
+test "a street with a name of 5,000 letters is packed" with scenarios {
+  with_tool(() => {
+    write_file("long.csv", table_with_long_name(1, 5000))
+    stdout = """
+      No times needed correcting.
+      Packed 3 streets into 5,266 bytes.
+        shared profiles:       1
+        streets that share:    3
+        exceptions:            0
+        largest error:         0s
+
+      """
+    expect run_command("pack long.csv -o long.pack") == CommandResult { stdout }
+  })
+}
+
+test "no row is skipped for its length or its place" with scenarios {
+  // The file is read in chunks of 4 to 64 KB, and a CSV row's usual limit is 1 MB.
+  (position, letters) = (each(0..3), each(1, 5000, 70_000, 1_100_000))
+  with_tool(() => {
+    write_file("long.csv", table_with_long_name(position, letters))
+    expect run_command("pack long.csv -o long.pack").exit_code == 0
+    expect run_command("unpack long.pack")
+      == CommandResult { stdout: table_with_long_name(2, letters) }
+  })
+}
+
+test "a line that isn't a new street is refused, and never passed over" with scenarios {
+  row = Street { name: "a", times: flat(9) }.line()
+  one_cell = "expected a name and 96 times, but found 1 cell"
+  (line, problem) = each(
+    (row, "this street is already on line 2"),
+    (timetable.header_line(), "00:00 must be closed, or whole seconds from 0 to 65535"),
+    (",".repeat(96) + "\n", "the street's name is empty or has a control character"),
+    (" \n", one_cell),
+    ("# a comment\n", one_cell),
+    ("x".repeat(5000), one_cell),
+  )
+  with_tool(() => {
+    // The blank line holds no street, but it's counted.
+    write_file("bad.csv", timetable.header_line() + row + "\n" + line)
+    expect run_command("pack bad.csv -o bad.pack") == error(1, "bad.csv: line 4: {problem}")
+  })
+}
+
 test "a table with no streets packs and unpacks" with scenarios {
   with_tool(() => {
     write_file("empty.csv", table_of([]))
