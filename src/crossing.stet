@@ -81,7 +81,7 @@ fn exit(street: Day, quarter: Int) -> Int {
 }
 
 fn next_open(street: Day, from: Int) -> Int? {
-  require from >= 0
+  require 0 <= from <= Int.max_value() - quarters
   claim (result is none) == every q in 0..quarters { street[q] is none }
   claim if result is some(found) {
     from <= found < from + quarters
@@ -140,6 +140,9 @@ proof fn drive_is_on_the_line(start: Int, first: Int, last: Int, elapsed: Int, s
   claim exact_between(start + first, start + span + last, elapsed, span)
     == start + elapsed + first + ((last - first) * elapsed).floor_div(span)
 }
+
+// Timing a street can only overflow at times far beyond any Size.
+pub proof fn can_be_timed(street: Day, arrive: Size) { claim cross(street, arrive) returns _ }
 
 pub proof fn later_never_leaves_earlier(street: Day, early: Int, late: Int) {
   require in_order(street), 0 <= early <= late

@@ -1,7 +1,8 @@
 // How early and how late a courier may really be along a route, given that each stored time may be
 // off by the tolerance, and the closings that fall in between.
-import ./crossing { cross }
-import ./day { Day, Seconds, quarter_seconds, quarters }
+import ./crossing { Crossing, cross, cross_all, is_timing }
+import ./day { Day, Seconds, in_order, quarter_seconds, quarters }
+import ./profile { is_faithful }
 
 // When the early and the late reckoning get to one point of the route.
 pub data Window { early: Size, late: Size }
@@ -9,12 +10,61 @@ pub data Window { early: Size, late: Size }
 // The street at this position in the route closes at this time.
 pub data Closing { position: Size, time: Int }
 
+// Whether both reckonings set off at the start, and go on from each street as they should.
+pub spec fn is_reckoning(reached: [Window], route: [Day], start: Int, tolerance: Int) -> Bool {
+  reached.size == route.size + 1
+    and reached[0].early == start
+    and reached[0].late == start
+    and every i in 0..route.size { is_step(route[i], reached[i], reached[i + 1], tolerance) }
+}
+
+spec fn is_step(street: Day, reached: Window, left: Window, tolerance: Int) -> Bool {
+  cross(street, reached.early) is some(early)
+    and cross(street, reached.late) is some(late)
+    and left.early == max(early.leave - tolerance, early.enter)
+    and left.late == late.leave + tolerance
+}
+
+// Whether the street is closed at this second, and was open the second before.
+pub spec fn closes_at(street: Day, time: Int) -> Bool {
+  time > 0 and street[time / 900 % 96] is none and street[(time - 1) / 900 % 96] is not none
+}
+
+// Whether the street closes after the first time, and no later than the second.
+pub spec fn closes_within(street: Day, after: Int, until: Int) -> Bool {
+  any time in after + 1..until + 1 { closes_at(street, time) }
+}
+
+// Whether none of the route's first `count` streets is too near to call.
+pub spec fn is_clear(route: [Day], reached: [Window], count: Int) -> Bool {
+  count <= route.size and count <= reached.size and every i in 0..count {
+    not closes_within(route[i], reached[i].early, reached[i].late)
+  }
+}
+
+pub spec fn is_first_too_near(closing: Closing, route: [Day], reached: [Window]) -> Bool {
+  at = closing.position
+  at < route.size
+    and at < reached.size
+    and is_clear(route, reached, at)
+    and reached[at].early < closing.time <= reached[at].late
+    and closes_at(route[at], closing.time)
+    and not closes_within(route[at], reached[at].early, closing.time - 1)
+}
+
 // Returns a window for reaching each street, and then one for leaving the last. Every street has to
 // open at some time.
 pub fn windows(route: [Day], start: Size, tolerance: Seconds) -> List<Window> {
-  var all: List<Window> = [Window { early: start, late: start }]
-  for position, street in route { all.push(on_leaving(street, all[position], tolerance)) }
-  all
+  claim is_reckoning(result, route, start, tolerance)
+
+  var reached: List<Window> = [Window { early: start, late: start }]
+  for position, street in route {
+    invariant is_reckoning(reached, route[..position], start, tolerance)
+
+    reached.push(on_leaving(street, reached[position], tolerance))
+  }
+
+  reached
 }
 
 fn on_leaving(street: Day, reached: Window, tolerance: Seconds) -> Window {
@@ -26,6 +76,8 @@ fn on_leaving(street: Day, reached: Window, tolerance: Seconds) -> Window {
 // The earliest closing of the first street that's too near to call.
 pub fn first_too_near(route: [Day], reached: [Window]) -> Closing? {
   require reached.size >= route.size
+  claim (result is none) == is_clear(route, reached, route.size)
+  claim if result is some(closing) { is_first_too_near(closing, route, reached) }
 
   for position, street in route {
     if first_closing(street, reached[position]) is some(time) { return Closing { position, time } }
@@ -36,6 +88,14 @@ pub fn first_too_near(route: [Day], reached: [Window]) -> Closing? {
 
 // The first time that the street closes after the window's start, and no later than its end.
 fn first_closing(street: Day, window: Window) -> Int? {
+  claim if result is some(time) {
+    window.early < time <= window.late
+      and closes_at(street, time)
+      and not closes_within(street, window.early, time - 1)
+  } else {
+    not closes_within(street, window.early, window.late)
+  }
+
   // A window can span many days, but they're all the same, so one is enough to search.
   first = window.early / quarter_seconds + 1
   for quarter in first..min(window.late / quarter_seconds + 1, first + quarters) {
@@ -44,5 +104,131 @@ fn first_closing(street: Day, window: Window) -> Int? {
     }
   }
 
+  // A closing would have had a twin in the day that was searched.
+  prove every time in window.early + 1..window.late + 1 { not closes_at(street, time) } by {
+    spec twin = first + (time / 900 - first) % 96
+    prove if closes_at(street, time) {
+      first <= twin <= time / 900
+        and street[twin % 96] is none
+        and street[(twin - 1) % 96] is not none
+    }
+  }
+
   none
+}
+
+// Whether each street of the file's route is true to that of the corrected table's.
+spec fn was_packed_from(stored: [Day], wanted: [Day], tolerance: Int) -> Bool {
+  stored.size == wanted.size and every i in 0..wanted.size {
+    in_order(wanted[i]) and is_faithful(stored[i], wanted[i], tolerance)
+  }
+}
+
+// By the corrected table, a route ends no sooner than the early reckoning, and no later than the
+// late one.
+pub proof fn table_ends_in_the_window(
+  stored: [Day],
+  wanted: [Day],
+  start: Size,
+  tolerance: Seconds,
+) {
+  require was_packed_from(stored, wanted, tolerance), wanted.size > 0
+  claim if windows(stored, start, tolerance) returns reached
+      and cross_all(wanted, start) returns real {
+    reached[wanted.size].early <= real[wanted.size - 1].leave <= reached[wanted.size].late
+  }
+
+  if windows(stored, start, tolerance) returns reached and cross_all(wanted, start) returns real {
+    stays_in_windows(stored, wanted, real, reached, start, tolerance, wanted.size)
+  }
+}
+
+// With no warning, the file and the corrected table never reach a street on opposite sides of its
+// closing.
+pub proof fn no_warning_means_no_surprise(
+  stored: [Day],
+  wanted: [Day],
+  start: Size,
+  tolerance: Seconds,
+  at: Size,
+) {
+  require was_packed_from(stored, wanted, tolerance), at < wanted.size
+  claim if windows(stored, start, tolerance) returns reached
+      and first_too_near(stored, reached) is none
+      and cross_all(stored, start) returns told
+      and cross_all(wanted, start) returns real {
+    not closes_within(wanted[at], told[at].arrive, real[at].arrive)
+      and not closes_within(wanted[at], real[at].arrive, told[at].arrive)
+  }
+
+  if windows(stored, start, tolerance) returns reached
+      and cross_all(stored, start) returns told
+      and cross_all(wanted, start) returns real {
+    stays_in_windows(stored, stored, told, reached, start, tolerance, at)
+    stays_in_windows(stored, wanted, real, reached, start, tolerance, at)
+  }
+}
+
+// With no tolerance, the two reckonings never part, so nothing is too near to call.
+pub proof fn exact_file_never_warns(route: [Day], start: Size) {
+  claim if windows(route, start, 0) returns reached { first_too_near(route, reached) is none }
+
+  if windows(route, start, 0) returns reached {
+    prove every i in 0..route.size { reached[i].early == reached[i].late } by {
+      stay_together(route, reached, start, i)
+    }
+  }
+}
+
+proof fn stay_together(route: [Day], reached: [Window], start: Int, count: Int) {
+  require is_reckoning(reached, route, start, 0), 0 <= count <= route.size
+  decreases count
+  claim reached[count].early == reached[count].late
+
+  if count > 0 { stay_together(route, reached, start, count - 1) }
+}
+
+// A trip by the table is inside the window once it has crossed `count` streets.
+proof fn stays_in_windows(
+  stored: [Day],
+  wanted: [Day],
+  real: [Crossing],
+  reached: [Window],
+  start: Int,
+  tolerance: Int,
+  count: Int,
+) {
+  require was_packed_from(stored, wanted, tolerance), 0 <= count <= wanted.size
+  require is_timing(real, wanted, start), is_reckoning(reached, stored, start, tolerance)
+  decreases count
+  claim reached[count].early
+    <= (if count == 0 { start } else { real[count - 1].leave })
+    <= reached[count].late
+
+  if count == 0 { return }
+  i = count - 1
+  stays_in_windows(stored, wanted, real, reached, start, tolerance, i)
+  leaves_in_window(stored[i], wanted[i], reached[i], reached[count], tolerance, real[i].arrive)
+}
+
+// By the table, the courier leaves between those who arrive at the window's two ends, and the file
+// has each of those to within the tolerance.
+proof fn leaves_in_window(
+  stored: Day,
+  wanted: Day,
+  reached: Window,
+  left: Window,
+  tolerance: Int,
+  arrive: Int,
+) {
+  require in_order(wanted), is_faithful(stored, wanted, tolerance)
+  require is_step(stored, reached, left, tolerance), reached.early <= arrive <= reached.late
+  claim if cross(wanted, arrive) is some(real) { left.early <= real.leave <= left.late }
+
+  crossing.can_be_timed(wanted, reached.early)
+  crossing.can_be_timed(wanted, reached.late)
+  crossing.later_never_leaves_earlier(wanted, reached.early, arrive)
+  crossing.later_never_leaves_earlier(wanted, arrive, reached.late)
+  crossing.faithful_at_every_second(stored, wanted, tolerance, reached.early)
+  crossing.faithful_at_every_second(stored, wanted, tolerance, reached.late)
 }
