@@ -32,6 +32,8 @@ pub fn plan(names: [Text], days: [Day], start: Size) -> Itinerary {
 }
 
 pub fn Itinerary.report(self, tolerance: Seconds) -> Text {
+  claim result.ends_with(@outcome(tolerance))
+
   unicode.format_table(@rows(), [:left, :right, :left, :right]) + @outcome(tolerance)
 }
 
@@ -39,6 +41,7 @@ pub fn Itinerary.report(self, tolerance: Seconds) -> Text {
 // difference includes what was carried over from the streets before.
 pub fn Itinerary.comparison(self, originals: [Day], tolerance: Seconds) -> Text {
   require originals.size == @names.size
+  claim if succeeds { result.contains(@outcome(tolerance)) }
   claim if succeeds { result.ends_with(@mismatch_warning(originals, tolerance)) }
 
   original = plan(@names, originals, @start)
@@ -63,11 +66,23 @@ pub fn Itinerary.comparison(self, originals: [Day], tolerance: Seconds) -> Text 
 
 // The total, and then any warning that a closing could overturn it.
 fn Itinerary.outcome(self, tolerance: Seconds) -> Text {
+  claim result.ends_with(@closing_warning(tolerance))
+
   "Total: {@total_text()}.\n" + @closing_warning(tolerance)
 }
 
 // Empty, unless the file can't tell whether the courier gets into some street before it closes.
 fn Itinerary.closing_warning(self, tolerance: Seconds) -> Text {
+  claim if reckoning.windows(@days, @start, tolerance) returns reached {
+    end = reached[@days.size]
+    if reckoning.first_too_near(@days, reached) is some(near) {
+      result
+        == "Too near to call: {@names[near.position]} closes at {time_text(near.time)}. The route may end from {time_text(end.early)} to {time_text(end.late)}.\n"
+    } else {
+      result.is_empty()
+    }
+  }
+
   windows = reckoning.windows(@days, @start, tolerance)
   closing = reckoning.first_too_near(@days, windows) else return ""
   end = windows[@days.size]
