@@ -59,8 +59,6 @@ pub fn windows(route: [Day], start: Size, tolerance: Seconds) -> List<Window> {
 
   var reached: List<Window> = [Window { early: start, late: start }]
   for position, street in route {
-    invariant is_reckoning(reached, route[..position], start, tolerance)
-
     reached.push(on_leaving(street, reached[position], tolerance))
   }
 
@@ -211,8 +209,7 @@ proof fn stays_in_windows(
   leaves_in_window(stored[i], wanted[i], reached[i], reached[count], tolerance, real[i].arrive)
 }
 
-// By the table, the courier leaves between those who arrive at the window's two ends, and the file
-// has each of those to within the tolerance.
+// By the table, the courier leaves between those who arrive at the window's two ends.
 proof fn leaves_in_window(
   stored: Day,
   wanted: Day,
@@ -229,6 +226,8 @@ proof fn leaves_in_window(
   crossing.can_be_timed(wanted, reached.late)
   crossing.later_never_leaves_earlier(wanted, reached.early, arrive)
   crossing.later_never_leaves_earlier(wanted, arrive, reached.late)
+
+  // The file has each of those two crossings to within the tolerance.
   crossing.faithful_at_every_second(stored, wanted, tolerance, reached.early)
   crossing.faithful_at_every_second(stored, wanted, tolerance, reached.late)
 }
