@@ -1,4 +1,3 @@
-import arrays
 import random
 import ./samples { Quarter, flat, flat_but }
 import ./profile
@@ -62,7 +61,11 @@ fn wanted_and_stored(tolerance: Seconds, edit rng: random.Rng) -> (Day, Day) {
 
   wanted = day.corrected(given)
   error = (rng.below(3) - 1) * tolerance
-  stored = arrays.map(wanted, time => time.map(seconds => Seconds(max(Int(seconds) + error, 0))))
+  var stored = wanted
+  for edit time in stored {
+    time = time.map(seconds => Seconds(max(Int(seconds) + error, 0)))
+  }
+
   expect profile.faithful_error(stored, wanted, tolerance) is not none
   (wanted, stored)
 }
