@@ -15,6 +15,7 @@ type Command =
   | pack(times: cli.File, PackOptions)  // correct a CSV table of times, and pack it
   | route(packed: cli.File, streets: StreetNames, RouteOptions)  // time a route from a packed file
   | unpack(packed: cli.File)  // print the stored times as a CSV table
+  | list(packed: cli.File)  // print each street's profile and margin as CSV
 
 data PackOptions {
   out: cli.File,           // the packed file to write
@@ -131,6 +132,7 @@ fn run(command: Command) {
     :route(packed, streets, options) =>
       route(packed.path(), streets, options.at.seconds, options.compare?.path())
     :unpack(packed) => unpack(packed.path())
+    :list(packed) => list(packed.path())
   }
 }
 
@@ -212,6 +214,22 @@ fn unpack(packed: Path) {
   text = with_packed(packed, file => {
     var lines = timetable.header_line()
     for index in 0..file.street_count() { lines.add(file.street_at(index).line()) }
+    lines
+  })
+
+  print(text)
+}
+
+fn list(packed: Path) {
+  text = with_packed(packed, file => {
+    var lines = "street,profile,margin\n"
+    for index in 0..file.street_count() {
+      // The times are decoded too, so that this finds all the damage that unpack does.
+      street = file.street_at(index)
+      profile = if file.profile_at(index) is some(number) { "{number}" } else { "own" }
+      lines.add(timetable.csv_line([street.name, profile, "{file.tolerance}"]))
+    }
+
     lines
   })
 

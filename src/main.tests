@@ -378,14 +378,54 @@ test "unpack prints the stored times, in the order of the names" with scenarios 
   })
 }
 
-test "unpack prints nothing from a file whose last street is damaged" with scenarios {
+test "unpack and list print nothing from a file whose last street is damaged" with scenarios {
   with_packed_city(() => {
     var bytes = read_file_bytes("city.pack") else []
     bytes[bytes.find_bytes("Yasak") else 0] = 0xff
     bytes.truncate(bytes.size - 4)
     bytes.put_le32(crc.crc32(0, bytes))
     write_file("forged.pack", bytes)
-    expect run_command("unpack forged.pack") == error(1, "forged.pack: this file is damaged")
+    expect run_command("{each("unpack", "list")} forged.pack")
+      == error(1, "forged.pack: this file is damaged")
+  })
+}
+
+test "list shows each street's profile, with the tolerance as its margin" with scenarios {
+  with_tool(() => {
+    write_file("t.csv", table_of([
+      Street { name: "Köprü", times: flat(1200) },
+      Street { name: "Tünel", times: flat(900) },
+      Street { name: "Sahil Yolu", times: flat_but(540, [(32, 660)]) },
+    ]))
+    summary = """
+      No times needed correcting.
+      Packed 3 streets into 406 bytes.
+        shared profiles:       1
+        streets that share:    2
+        exceptions:            1
+        largest error:         0s
+
+      """
+    expect run_command("pack t.csv -o t.pack -t 7") == CommandResult { stdout: summary }
+    stdout = "street,profile,margin\nKöprü,0,7\nSahil Yolu,own,7\nTünel,0,7\n"
+    expect run_command("list t.pack") == CommandResult { stdout }
+    expect run_command("list t.csv") == error(1, "t.csv: this isn't a packed file")
+    expect run_command("list x") == error(2, `"x": no such file or folder`)
+  })
+}
+
+test "list refuses a file whose times are out of order, though it prints none" with scenarios {
+  with_tool(() => {
+    write_file("jam.csv", table_of([Street { name: "a", times: flat_but(200, [(0, 1024)]) }]))
+    expect run_command("pack jam.csv -o jam.pack").exit_code == 0
+    var bytes = read_file_bytes("jam.pack") else []
+
+    // The own profile has 96 numbers of 11 bits. This adds 255 seconds to the first.
+    bytes[(bytes.find_bytes([96, 0, 0, 0, 11]) else panic("the column is there")) + 5] = 255
+    bytes.truncate(bytes.size - 4)
+    bytes.put_le32(crc.crc32(0, bytes))
+    write_file("forged.pack", bytes)
+    expect run_command("list forged.pack") == error(1, "forged.pack: this file is damaged")
   })
 }
 
@@ -457,5 +497,6 @@ test "a table with no streets packs and unpacks" with scenarios {
     write_file("empty.csv", table_of([]))
     expect run_command("pack empty.csv -o empty.pack").stdout.contains("Packed 0 streets")
     expect run_command("unpack empty.pack") == CommandResult { stdout: table_of([]) }
+    expect run_command("list empty.pack") == CommandResult { stdout: "street,profile,margin\n" }
   })
 }

@@ -108,6 +108,12 @@ pub fn PackedFile.street_at(self, index: Size) -> Street fails Unreadable {
   Street { name, times: @times_at(index) }
 }
 
+// The number of the shared profile that the street uses, or none if it has its own.
+pub fn PackedFile.profile_at(self, index: Size) -> u32? fails Unreadable {
+  number = @profile_numbers.get(index) else fail :damaged
+  if number < @shared_profiles.count / quarters { number } else { none }
+}
+
 fn PackedFile.name_at(self, index: Int) -> [u8] fails Unreadable {
   start = if index <= 0 { 0 } else { @name_ends.get(index - 1) else fail :damaged }
   end = @name_ends.get(index) else fail :damaged

@@ -148,7 +148,7 @@ pub fn Street.line(self) -> Text {
   csv_line(cells)
 }
 
-fn csv_line(cells: [Text]) -> Text {
+pub fn csv_line(cells: [Text]) -> Text {
   var line = ""
   csv.add_exact_row(edit line, cells, ',', :lf)
   line
