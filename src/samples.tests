@@ -1,5 +1,6 @@
-// Days for the tests of every module.
+// Days and allowances for the tests of every module.
 import random
+import ./allowance { Allowance, Leeway, Percent, no_limit }
 import ./day { Day, Seconds, quarters }
 
 pub type Quarter = Int where 0 <= it < quarters
@@ -25,4 +26,8 @@ pub fn rush_hour(usual: Int, peak: Quarter, noise: Int, edit rng: random.Rng) ->
   }
 
   times
+}
+
+pub fn allowing(tolerance: Seconds, percent: Percent = 0, limit: Seconds = no_limit) -> Allowance {
+  Allowance { leeway: Leeway { tolerance, percent }, limit }
 }
