@@ -12,6 +12,9 @@ pub const no_limit = 65535
 // What one street is allowed.
 pub data Allowance { leeway: Leeway, limit: Seconds = no_limit }
 
+// A street's corrected day, and how closely it has to be stored.
+pub data Target { times: Day, allowance: Allowance }
+
 // Whether a corrected time may be stored with an error of this many seconds.
 pub spec fn Allowance.permits(self, time: Int, error: Int) -> Bool {
   error <= @limit and (error <= @leeway.tolerance or 100 * error <= @leeway.percent * time)

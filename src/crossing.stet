@@ -1,7 +1,7 @@
 // Times a street or a route from any second. Times count seconds from the midnight before setting
 // off, so they go on past 24:00.
 import ./day { Day, in_order, quarter_seconds, quarters, wait_between }
-import ./profile { is_faithful }
+import ./profile { is_within }
 
 // A courier who finds the street closed waits, and so enters after arriving.
 pub data Crossing { arrive: Int, enter: Int, leave: Int }
@@ -210,13 +210,13 @@ proof fn stays_behind(
 }
 
 // A courier who trusts the file waits exactly as long as the table says, and is never out by more
-// than the tolerance on a street, even between the times that are stored.
-pub proof fn faithful_at_every_second(stored: Day, wanted: Day, tolerance: Int, arrive: Int) {
-  require is_faithful(stored, wanted, tolerance), arrive >= 0
+// than its margin on a street, even between the times that are stored.
+pub proof fn faithful_at_every_second(stored: Day, wanted: Day, margin: Int, arrive: Int) {
+  require is_within(stored, wanted, margin), arrive >= 0
   claim if cross(wanted, arrive) is some(real) {
     cross(stored, arrive) is some(told)
       and told.enter == real.enter
-      and real.leave - tolerance <= told.leave <= real.leave + tolerance
+      and real.leave - margin <= told.leave <= real.leave + margin
   }
 
   from = next_open(wanted, arrive / 900) else return
@@ -226,7 +226,7 @@ pub proof fn faithful_at_every_second(stored: Day, wanted: Day, tolerance: Int, 
   lines_stay_close(
     (exact_exit(stored, from), exact_exit(stored, to)),
     (exact_exit(wanted, from), exact_exit(wanted, to)),
-    tolerance,
+    margin,
     max(arrive - from * 900, 0),
     (to - from) * 900,
   )

@@ -1,6 +1,7 @@
 // Decides how each street is stored: by a shared profile, or by its own times.
 import parallel
-import ./day { Day, Seconds }
+import ./allowance { Target }
+import ./day { Seconds }
 import ./profile { Profile, is_faithful }
 import ./search
 
@@ -9,15 +10,15 @@ pub type Storage = shared(number: Size, base: Seconds) | own
 // `storage` has an entry for each street.
 pub data Grouping { profiles: List<Profile>, storage: List<Storage> }
 
-// Whether storing the day in this way keeps its closures and order, and stays within the tolerance.
-spec fn is_safe(storage: Storage, profiles: [Profile], times: Day, tolerance: Int) -> Bool {
+// Whether storing the day in this way keeps its closures and order, and stays within its allowance.
+spec fn is_safe(storage: Storage, profiles: [Profile], target: Target) -> Bool {
   match storage {
     :own => true
     :shared(number, base) => number < profiles.size
       and is_faithful(
-        profile.expand(profiles[number], base, profile.closures_of(times)),
-        times,
-        tolerance,
+        profile.expand(profiles[number], base, profile.closures_of(target.times)),
+        target.times,
+        target.allowance,
       )
   }
 }
@@ -26,20 +27,18 @@ spec fn sharers_of(number: Int, storage: [Storage]) -> Int {
   storage.count(choice => choice is :shared(used, _) and used == number)
 }
 
-pub fn group(days: [Day], tolerance: Seconds, max_profiles: Size) -> Grouping {
-  claim result.profiles.size <= max_profiles and result.storage.size == days.size
-  claim every i in 0..days.size {
-    is_safe(result.storage[i], result.profiles, days[i], tolerance)
-  }
+pub fn group(targets: [Target], max_profiles: Size) -> Grouping {
+  claim result.profiles.size <= max_profiles and result.storage.size == targets.size
+  claim every i in 0..targets.size { is_safe(result.storage[i], result.profiles, targets[i]) }
 
   // A profile is kept only if two streets or more use it.
   claim every number in 0..result.profiles.size { sharers_of(number, result.storage) >= 2 }
 
   // Streets can desert a profile for one that was found later, so this drops the profiles that are
   // no longer shared, and chooses again.
-  var profiles = search.find_profiles(days, tolerance, max_profiles)
+  var profiles = search.find_profiles(targets, max_profiles)
   loop {
-    storage = parallel.map(days, times => choose(profiles, times, tolerance))
+    storage = parallel.map(targets, target => choose(profiles, target))
     kept = still_shared(profiles, storage)
     if kept.size == profiles.size { return Grouping { profiles, storage } }
     profiles = kept
@@ -47,21 +46,23 @@ pub fn group(days: [Day], tolerance: Seconds, max_profiles: Size) -> Grouping {
 }
 
 // Keeps the first profile that fits, until a later one fits with a smaller worst error.
-fn choose(profiles: [Profile], times: Day, tolerance: Seconds) -> Storage {
-  claim is_safe(result, profiles, times, tolerance)
-  claim (result is :own) == every shape in profiles { profile.fit(shape, times, tolerance) is none }
+fn choose(profiles: [Profile], target: Target) -> Storage {
+  claim is_safe(result, profiles, target)
+  claim (result is :own)
+    == every shape in profiles { profile.fit(shape, target.times, target.allowance) is none }
 
-  var storage = Storage.own, allowed = tolerance
+  var storage = Storage.own, allowed = target.allowance
   for number, shape in profiles {
     invariant if storage is :own {
-      allowed == tolerance
-        and every k in 0..number { profile.fit(profiles[k], times, tolerance) is none }
+      allowed == target.allowance and every k in 0..number {
+        profile.fit(profiles[k], target.times, target.allowance) is none
+      }
     }
 
-    found = profile.fit(shape, times, allowed) else continue
+    found = profile.fit(shape, target.times, allowed) else continue
     storage = :shared(number, found.base)
     if found.error == 0 { break }
-    allowed = Seconds(found.error - 1)
+    allowed.limit = Seconds(found.error - 1)
   }
 
   storage

@@ -1,5 +1,6 @@
 // A timed route, as it's shown to people.
 import unicode
+import ./allowance { Allowance, Leeway }
 import ./clock { duration_text, time_text }
 import ./crossing { Crossing }
 import ./day { Day, Seconds }
@@ -91,8 +92,8 @@ fn Itinerary.closing_warning(self, tolerance: Seconds) -> Text {
 }
 
 // Whether packing the original could have stored this day.
-spec fn could_come_from(stored: Day, original: Day, tolerance: Int) -> Bool {
-  is_faithful(stored, day.corrected(original), tolerance)
+spec fn could_come_from(stored: Day, original: Day, tolerance: Seconds) -> Bool {
+  is_faithful(stored, day.corrected(original), Allowance { leeway: Leeway { tolerance } })
 }
 
 // Empty, unless a street shows that the file came from another table. It names the first that does.
@@ -109,7 +110,8 @@ fn Itinerary.mismatch_warning(self, originals: [Day], tolerance: Seconds) -> Tex
   }
 
   for i, name in @names {
-    if profile.faithful_error(@days[i], day.corrected(originals[i]), tolerance) is none {
+    allowance = Allowance { leeway: Leeway { tolerance } }
+    if profile.faithful_error(@days[i], day.corrected(originals[i]), allowance) is none {
       return "The file wasn't packed from this table: {name} differs by more than packing allows.\n"
     }
   }

@@ -1,6 +1,7 @@
 // Turns a table into a packed file's bytes. FORMAT.md gives the layout.
 import crc
 import parallel
+import ./allowance { Allowance, Leeway, Target }
 import ./column
 import ./day { Day, Seconds, quarters }
 import ./grouping { Grouping }
@@ -30,11 +31,13 @@ pub fn Packed.summary(self) -> Text {
 
 // Whether a reader of these bytes finds just these streets, each true to its corrected day, and the
 // tolerance to hold them to.
-pub spec fn stores(bytes: [u8], streets: [Street], tolerance: Int) -> Bool {
+pub spec fn stores(bytes: [u8], streets: [Street], tolerance: Seconds) -> Bool {
   file = opened(bytes) else return false
   file.tolerance == tolerance and file.street_count() == streets.size and every street in streets {
     stored_day(file, street.name) is some(stored)
-      and is_faithful(stored, day.corrected(street.times), tolerance)
+      and is_faithful(stored, day.corrected(street.times), Allowance {
+        leeway: Leeway { tolerance },
+      })
   }
 }
 
@@ -50,9 +53,10 @@ pub fn pack(streets: [Street], tolerance: Seconds, max_profiles: Size) -> Packed
   // Sorting before grouping also makes the file the same for any order of rows.
   var by_name = List.filled_by(streets.size, i => i)
   by_name.sort_by(i => streets[i].name[..])
-  days = parallel.map(by_name, i => day.corrected(streets[i].times))
-  groups = grouping.group(days, tolerance, max_profiles)
-  bytes = encode(by_name.map(i => streets[i].name[..]), days, groups, tolerance)
+  allowance = Allowance { leeway: Leeway { tolerance } }
+  targets = parallel.map(by_name, i => Target { times: day.corrected(streets[i].times), allowance })
+  groups = grouping.group(targets, max_profiles)
+  bytes = encode(by_name.map(i => streets[i].name[..]), targets, groups, tolerance)
   worst_error = read_back(bytes, streets, tolerance) else panic("the file misstates the table")
   Packed {
     bytes,
@@ -63,7 +67,7 @@ pub fn pack(streets: [Street], tolerance: Seconds, max_profiles: Size) -> Packed
   }
 }
 
-fn encode(names: [Str], days: [Day], groups: Grouping, tolerance: Seconds) -> List<u8> {
+fn encode(names: [Str], targets: [Target], groups: Grouping, tolerance: Seconds) -> List<u8> {
   var name_bytes = List<u8>(), name_ends = List<u32>()
   for name in names {
     name_bytes.extend(name)
@@ -80,15 +84,15 @@ fn encode(names: [Str], days: [Day], groups: Grouping, tolerance: Seconds) -> Li
       :own => {
         bases.push(0)
         profile_numbers.push(u32(groups.profiles.size + own_profiles.size / quarters))
-        for time in days[i] { own_profiles.push(time else 0) }
+        for time in targets[i].times { own_profiles.push(time else 0) }
       }
     }
   }
 
   var patterns = Map<Closures, u32>(), closure_numbers = List<u32>()
-  for times in days {
+  for target in targets {
     next_number = u32(patterns.size)
-    closure_numbers.push(patterns.get_or_insert(profile.closures_of(times), next_number))
+    closure_numbers.push(patterns.get_or_insert(profile.closures_of(target.times), next_number))
   }
 
   var out = copy packfile.signature.bytes
@@ -116,7 +120,9 @@ fn read_back(bytes: [u8], streets: [Street], tolerance: Seconds) -> Int? {
   var worst = 0
   for street in streets {
     stored = try stored_day(file, street.name)
-    worst = max(worst, try profile.faithful_error(stored, day.corrected(street.times), tolerance))
+    worst = max(worst, try profile.faithful_error(stored, day.corrected(street.times), Allowance {
+      leeway: Leeway { tolerance },
+    }))
   }
 
   worst

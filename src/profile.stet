@@ -1,6 +1,7 @@
 // A profile is the shape of a day. A street that shares it keeps only a base time, which is how
 // long it takes at the profile's slowest. Scaling down from there lets a base in whole seconds
 // reach every time, where scaling up from the fastest would skip some in the rush hour.
+import ./allowance { Allowance }
 import ./day { Day, Seconds, in_order, quarter_seconds, quarters }
 
 pub const whole = 65535
@@ -16,10 +17,21 @@ pub type Closures = [Bool; quarters]
 pub data Fit { base: Seconds, error: Int }
 
 // What a stored day owes to the corrected one.
-pub spec fn is_faithful(stored: Day, wanted: Day, tolerance: Int) -> Bool {
+pub spec fn is_faithful(stored: Day, wanted: Day, allowance: Allowance) -> Bool {
   in_order(stored) and every q in 0..quarters {
     if wanted[q] is some(time) {
-      stored[q] is some(kept) and Int(time) - tolerance <= Int(kept) <= Int(time) + tolerance
+      stored[q] is some(kept) and allowance.permits(time, (Int(kept) - Int(time)).abs())
+    } else {
+      stored[q] is none
+    }
+  }
+}
+
+// The same, with one bound for the whole day. That's all that timing a route relies on.
+pub spec fn is_within(stored: Day, wanted: Day, margin: Int) -> Bool {
+  in_order(stored) and every q in 0..quarters {
+    if wanted[q] is some(time) {
+      stored[q] is some(kept) and Int(time) - margin <= Int(kept) <= Int(time) + margin
     } else {
       stored[q] is none
     }
@@ -32,9 +44,9 @@ spec fn error_at(stored: Day, wanted: Day, q: Int) -> Int {
 }
 
 // Returns the most that any time is off, or none if the stored day won't do.
-pub fn faithful_error(stored: Day, wanted: Day, tolerance: Seconds) -> Int? {
-  claim (result is not none) == is_faithful(stored, wanted, tolerance)
-  claim if result is some(error) { 0 <= error <= tolerance }
+pub fn faithful_error(stored: Day, wanted: Day, allowance: Allowance) -> Int? {
+  claim (result is not none) == is_faithful(stored, wanted, allowance)
+  claim if result is some(error) { 0 <= error <= allowance.limit }
   claim if result is some(error) {
     (every q in 0..quarters { error_at(stored, wanted, q) <= error })
       and (error == 0 or any q in 0..quarters { error_at(stored, wanted, q) == error })
@@ -45,7 +57,7 @@ pub fn faithful_error(stored: Day, wanted: Day, tolerance: Seconds) -> Int? {
     if (stored[q] is none) != (wanted[q] is none) { return none }
     if stored[q] is some(kept) and wanted[q] is some(time) {
       error = (Int(kept) - Int(time)).abs()
-      if error > tolerance { return none }
+      if error > allowance.at(time) { return none }
       worst = max(worst, error)
     }
   }
@@ -82,31 +94,31 @@ pub fn expand(profile: Profile, base: Seconds, closures: Closures) -> Day {
 // Rounds to the nearest second.
 fn scaled(base: Seconds, share: u16) -> Int { (Int(base) * Int(share) + whole / 2) / whole }
 
-// Finds a base at which the profile can stand for the day. Staying within the tolerance isn't
+// Finds a base at which the profile can stand for the day. Staying within the allowance isn't
 // enough, since a small error in a steep fall can let a later entry leave earlier.
-pub fn fit(profile: Profile, times: Day, tolerance: Seconds) -> Fit? {
+pub fn fit(profile: Profile, times: Day, allowance: Allowance) -> Fit? {
   claim if result is some(found) {
-    is_faithful(expand(profile, found.base, closures_of(times)), times, tolerance)
+    is_faithful(expand(profile, found.base, closures_of(times)), times, allowance)
   }
 
-  (low, high) = try base_range(profile, times, tolerance)
+  (low, high) = try base_range(profile, times, time => allowance.at(time))
   unbiased = Seconds(unbiased_base(profile, times).clamp(low, high))
-  if fit_at(unbiased, profile, times, tolerance) is some(found) { return found }
+  if fit_at(unbiased, profile, times, allowance) is some(found) { return found }
 
   // That base broke the order. A lower one makes every fall gentler.
   for base in reverse Int(low)..=min(Int(high), steepest_base(profile, times)) {
-    if fit_at(Seconds(base), profile, times, tolerance) is some(found) { return found }
+    if fit_at(Seconds(base), profile, times, allowance) is some(found) { return found }
   }
 
   none
 }
 
-fn fit_at(base: Seconds, profile: Profile, times: Day, tolerance: Seconds) -> Fit? {
+fn fit_at(base: Seconds, profile: Profile, times: Day, allowance: Allowance) -> Fit? {
   claim if result is some(found) {
-    is_faithful(expand(profile, found.base, closures_of(times)), times, tolerance)
+    is_faithful(expand(profile, found.base, closures_of(times)), times, allowance)
   }
 
-  error = try faithful_error(expand(profile, base, closures_of(times)), times, tolerance)
+  error = try faithful_error(expand(profile, base, closures_of(times)), times, allowance)
   Fit { base, error }
 }
 
@@ -125,16 +137,17 @@ fn steepest_base(profile: Profile, times: Day) -> Int {
   steepest
 }
 
-// The lowest and highest bases that keep every open quarter within the tolerance.
-pub fn base_range(profile: Profile, times: Day, tolerance: Size) -> (Seconds, Seconds)? {
+// The lowest and highest bases that keep every open quarter within its time's reach.
+pub fn base_range(profile: Profile, times: Day, reach: fn(Seconds) -> Size) -> (Seconds, Seconds)? {
   var low = Seconds(0), high = Seconds(65535)
   for step in 0..quarters {
     // Neighboring quarters are alike, so hopping about the day finds a misfit much sooner. 37 has
     // no factor in common with 96, so each quarter still comes up once.
     q = step * 37 % quarters
-    time = Int(times[q] else continue)
+    time = times[q] else continue
     share = profile[q]
-    (least, most) = (time - tolerance, time + tolerance)
+    allowed = reach(time)
+    (least, most) = (Int(time) - allowed, Int(time) + allowed)
     if scaled(high, share) < least or scaled(low, share) > most { return none }
     if scaled(low, share) < least { low = Seconds((least * whole - whole / 2).ceil_div(share)) }
     if scaled(high, share) > most { high = Seconds((most * whole + whole / 2) / Int(share)) }

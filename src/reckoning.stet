@@ -2,7 +2,7 @@
 // off by the tolerance, and the closings that fall in between.
 import ./crossing { Crossing, cross, cross_all, is_timing }
 import ./day { Day, Seconds, in_order, quarter_seconds, quarters }
-import ./profile { is_faithful }
+import ./profile { is_within }
 
 // When the early and the late reckoning get to one point of the route.
 pub data Window { early: Size, late: Size }
@@ -118,7 +118,7 @@ fn first_closing(street: Day, window: Window) -> Int? {
 // Whether each street of the file's route is true to that of the corrected table's.
 spec fn was_packed_from(stored: [Day], wanted: [Day], tolerance: Int) -> Bool {
   stored.size == wanted.size and every i in 0..wanted.size {
-    in_order(wanted[i]) and is_faithful(stored[i], wanted[i], tolerance)
+    in_order(wanted[i]) and is_within(stored[i], wanted[i], tolerance)
   }
 }
 
@@ -218,7 +218,7 @@ proof fn leaves_in_window(
   tolerance: Int,
   arrive: Int,
 ) {
-  require in_order(wanted), is_faithful(stored, wanted, tolerance)
+  require in_order(wanted), is_within(stored, wanted, tolerance)
   require is_step(stored, reached, left, tolerance), reached.early <= arrive <= reached.late
   claim if cross(wanted, arrive) is some(real) { left.early <= real.leave <= left.late }
 

@@ -1,5 +1,5 @@
 import random
-import ./samples { Quarter, flat, flat_but }
+import ./samples { Quarter, allowing, flat, flat_but }
 import ./profile
 
 fn window(early: Size, late: Size) -> Window { Window { early, late } }
@@ -66,7 +66,7 @@ fn wanted_and_stored(tolerance: Seconds, edit rng: random.Rng) -> (Day, Day) {
     time = time.map(seconds => Seconds(max(Int(seconds) + error, 0)))
   }
 
-  expect profile.faithful_error(stored, wanted, tolerance) is not none
+  expect profile.faithful_error(stored, wanted, allowing(tolerance)) is not none
   (wanted, stored)
 }
 

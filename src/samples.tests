@@ -1,6 +1,6 @@
 // Days and allowances for the tests of every module.
 import random
-import ./allowance { Allowance, Leeway, Percent, no_limit }
+import ./allowance { Allowance, Leeway, Percent, Target, no_limit }
 import ./day { Day, Seconds, quarters }
 
 pub type Quarter = Int where 0 <= it < quarters
@@ -30,4 +30,9 @@ pub fn rush_hour(usual: Int, peak: Quarter, noise: Int, edit rng: random.Rng) ->
 
 pub fn allowing(tolerance: Seconds, percent: Percent = 0, limit: Seconds = no_limit) -> Allowance {
   Allowance { leeway: Leeway { tolerance, percent }, limit }
+}
+
+// These days, all held to one tolerance.
+pub fn targets_of(days: [Day], tolerance: Seconds) -> List<Target> {
+  days.map(times => Target { times, allowance: allowing(tolerance) })
 }

@@ -5,7 +5,8 @@
 // yet, keeps the one that the most streets fit, and sets those streets aside.
 import parallel
 import random
-import ./day { Day, Seconds, quarters }
+import ./allowance { Target }
+import ./day { Day, quarters }
 import ./profile { Profile, whole }
 
 // Profiles are grown and compared on this many streets, so that a round's cost stays level.
@@ -15,53 +16,60 @@ const seeds_per_round = 8
 // A profile for one street would be no smaller than that street's own times.
 pub const min_sharers = 2
 
-// The tolerance is multiplied by each of these in turn as a profile is grown. A seed's own noise
+// Each allowance is multiplied by each of these in turn as a profile is grown. A seed's own noise
 // can keep out all its likes, so the first steps are loose, and averaging then removes the noise.
 const slack_steps = [3, 2, 2, 1, 1]
 
 data Candidate { shape: Profile, sharers: Size }
 
-// The same days in the same order always give the same profiles.
-pub fn find_profiles(days: [Day], tolerance: Seconds, limit: Size) -> List<Profile> {
+// The same targets in the same order always give the same profiles.
+pub fn find_profiles(targets: [Target], limit: Size) -> List<Profile> {
   claim result.size <= limit
 
   // Once these are shuffled, the first of them are a fair sample.
-  var waiting = List.filled_by(days.size, street => street), rng = random.new(1)
+  var waiting = List.filled_by(targets.size, street => street), rng = random.new(1)
   rng.shuffle(edit waiting)
 
-  var profiles = List<Profile>(), is_dead_end = List.filled(days.size, false)
+  var profiles = List<Profile>(), is_dead_end = List.filled(targets.size, false)
   while profiles.size < limit {
     sample = waiting.first_items(sample_size)
     untried = sample.filter(street => not is_dead_end[street])
     seeds = untried.first_items(seeds_per_round)
-    sample_days = sample.map(street => days[street])
-    candidates = parallel.map(seeds, seed => grow(days[seed], sample_days, tolerance))
+    sampled = sample.map(street => targets[street])
+    candidates = parallel.map(seeds, seed => grow(targets[seed].times, sampled))
     for i, seed in seeds { is_dead_end[seed] = candidates[i].sharers < min_sharers }
 
     best = candidates.max_by(candidate => candidate.sharers) else break
     if best.sharers < min_sharers { continue }
     profiles.push(best.shape)
-    waiting = parallel.filter(waiting, street => not fits(best.shape, days[street], tolerance))
+    waiting = parallel.filter(waiting, street => not fits(best.shape, targets[street]))
   }
 
   profiles
 }
 
-fn fits(shape: Profile, times: Day, tolerance: Seconds) -> Bool {
-  profile.fit(shape, times, tolerance) is not none
+fn fits(shape: Profile, target: Target) -> Bool {
+  profile.fit(shape, target.times, target.allowance) is not none
+}
+
+// The added slack allows for rounding to whole seconds, which matters at an allowance of 0.
+fn is_near(shape: Profile, target: Target, slack: Int) -> Bool {
+  profile.base_range(
+    shape,
+    target.times,
+    time => Int(target.allowance.at(time)) * slack + slack - 1,
+  ) is not none
 }
 
 // Moves the seed's shape toward the middle of the streets around it, and returns its best step.
-fn grow(seed: Day, sample: [Day], tolerance: Seconds) -> Candidate {
+fn grow(seed: Day, sample: [Target]) -> Candidate {
   var shape = profile.shape_of(seed)
-  var best = Candidate { shape, sharers: sample.count(times => fits(shape, times, tolerance)) }
+  var best = Candidate { shape, sharers: sample.count(target => fits(shape, target)) }
   for slack in slack_steps {
-    // The added slack allows for rounding to whole seconds, which matters at a tolerance of 0.
-    reach = Int(tolerance) * slack + slack - 1
-    near = sample.filter(times => profile.base_range(shape, times, reach) is not none)
+    near = sample.filter(target => is_near(shape, target, slack)).map(target => target.times)
     if near.size < min_sharers { break }
     shape = average_shape(shape, near)
-    sharers = sample.count(times => fits(shape, times, tolerance))
+    sharers = sample.count(target => fits(shape, target))
     if sharers >= best.sharers { best = Candidate { shape, sharers } }
   }
 
