@@ -183,7 +183,10 @@ fn route(packed: Path, names: [Text], start: Size, original: Path?) {
 // Decodes only the streets that are named. It also returns the file's tolerance.
 fn route_in_packed(packed: Path, names: [Text]) -> (List<Day>, Seconds) {
   with_packed(packed, file => {
-    (names.map(name => file.find(name) else fail no_such_street(packed, name)), file.tolerance)
+    (
+      names.map(name => file.find(name)?.times else fail no_such_street(packed, name)),
+      file.leeway.tolerance,
+    )
   })
 }
 
@@ -227,7 +230,7 @@ fn list(packed: Path) {
       // The times are decoded too, so that this finds all the damage that unpack does.
       street = file.street_at(index)
       profile = if file.profile_at(index) is some(number) { "{number}" } else { "own" }
-      lines.add(timetable.csv_line([street.name, profile, "{file.tolerance}"]))
+      lines.add(timetable.csv_line([street.name, profile, "{file.margin_at(index)}"]))
     }
 
     lines

@@ -83,12 +83,12 @@ test "pack uses all of the tolerance and no more, which is 5 seconds by default"
     file = packfile.open(bytes)
     var worst = 0
     for street in bumpy_streets() {
-      for q, time in file.find(street.name) else panic("the street is lost") {
+      for q, time in file.find(street.name)?.times else panic("the street is lost") {
         worst = max(worst, (Int(time else 0) - Int(street.times[q] else 0)).abs())
       }
     }
 
-    expect worst == tolerance and file.tolerance == tolerance
+    expect worst == tolerance and file.leeway.tolerance == tolerance
   })
 }
 

@@ -3,13 +3,13 @@ must not panic
 
 import crc
 import cursor { Cursor }
+import ./allowance { Leeway, Percent }
 import ./column { Column }
 import ./day { Day, Seconds, in_order, quarters }
 import ./profile { Closures }
 import ./timetable { Name, Street }
 
 pub const signature = "STPK"
-pub const version = 1
 
 pub table Unreadable | message: Str {
   not_packed         | "this isn't a packed file"
@@ -18,7 +18,7 @@ pub table Unreadable | message: Str {
 }
 
 pub type PackedFile {
-  pub readonly tolerance: Seconds,
+  pub readonly leeway: Leeway,
   names: [u8],
   name_ends: Column,
   bases: Column,
@@ -27,32 +27,43 @@ pub type PackedFile {
   shared_profiles: Column,
   own_profiles: Column,
   closure_patterns: Column,
+  margins: Column?,  // Version 1 has none.
 }
 
-// Checks the checksum, the outline and the order of the names. A street's own numbers are checked
-// when it's read.
+// A street's times in the file, and the most that any of them may be off.
+pub data Stored { times: Day, margin: Seconds }
+
+// Checks the checksum, the outline, the order of the names and the margins. A street's other
+// numbers are checked when it's read.
 pub fn open(bytes: [u8]) -> PackedFile fails Unreadable {
   claim if succeeds {
     bytes.size >= 9
       and bytes.starts_with("STPK")
-      and bytes[4] == 1
+      and (bytes[4] == 1 or bytes[4] == 2)
       and bytes.le32(bytes.size - 4) == crc.crc32(0, bytes[..bytes.size - 4])
   }
 
   if not bytes.starts_with(signature) { fail :not_packed }
   if bytes.size < signature.size + 1 + 4 { fail :damaged }
-  if bytes[signature.size] != version { fail :other_version }
+  version = bytes[signature.size]
+  if version is not 1 | 2 { fail :other_version }
   end = bytes.size - 4
   if crc.crc32(0, bytes[..end]) != bytes.load_le32(end) { fail :damaged }
-  outline(bytes[signature.size + 1..end]) else fail :damaged
+  outline(bytes[signature.size + 1..end], version) else fail :damaged
 }
 
-fn outline(body: [u8]) -> PackedFile? {
+fn outline(body: [u8], version: u8) -> PackedFile? {
   var input = cursor.new(body)
   tolerance = input.le16() catch _ { return none }
+  percent = if version == 1 {
+    0
+  } else {
+    input.u8() catch _ { return none }
+  }
+
   names = input.bytes(input.le32()) catch _ { return none }
   file = PackedFile {
-    tolerance,
+    leeway: Leeway { tolerance, percent: try Percent.of(percent) },
     names,
     name_ends: try column.next(edit input),
     bases: try column.next(edit input),
@@ -61,9 +72,13 @@ fn outline(body: [u8]) -> PackedFile? {
     shared_profiles: try column.next(edit input),
     own_profiles: try column.next(edit input),
     closure_patterns: try column.next(edit input),
+    margins: if version == 1 { none } else { some(try column.next(edit input)) },
   }
 
-  if input.is_at_end() and file.has_whole_columns() and file.has_rising_names() {
+  if input.is_at_end()
+      and file.has_whole_columns()
+      and file.has_rising_names()
+      and file.has_sound_margins() {
     file
   } else {
     none
@@ -90,14 +105,21 @@ fn PackedFile.has_rising_names(self) -> Bool {
   start == @names.size
 }
 
+fn PackedFile.has_sound_margins(self) -> Bool {
+  margins = @margins else return true
+  margins.count == @street_count()
+    and every index in 0..@street_count() { margins.get(index) is some(margin) and margin <= 65535 }
+}
+
 pub fn PackedFile.street_count(self) -> Size { @name_ends.count }
 
 // Returns none if the file has no such street.
-pub fn PackedFile.find(self, name: Str) -> Day? fails Unreadable {
-  claim if succeeds and result is some(times) { in_order(times) }
+pub fn PackedFile.find(self, name: Str) -> Stored? fails Unreadable {
+  claim if succeeds and result is some(stored) { in_order(stored.times) }
 
   index = @street_count().partition_point(i => @name_at(i) < name.bytes)
-  if index < @street_count() and @name_at(index) == name.bytes { @times_at(index) } else { none }
+  if index >= @street_count() or @name_at(index) != name.bytes { return none }
+  Stored { times: @times_at(index), margin: @margin_at(index) }
 }
 
 pub fn PackedFile.street_at(self, index: Size) -> Street fails Unreadable {
@@ -112,6 +134,11 @@ pub fn PackedFile.street_at(self, index: Size) -> Street fails Unreadable {
 pub fn PackedFile.profile_at(self, index: Size) -> u32? fails Unreadable {
   number = @profile_numbers.get(index) else fail :damaged
   if number < @shared_profiles.count / quarters { number } else { none }
+}
+
+pub fn PackedFile.margin_at(self, index: Size) -> Seconds fails Unreadable {
+  margins = @margins else return @leeway.tolerance
+  Seconds.of(margins.get(index) else fail :damaged) else fail :damaged
 }
 
 fn PackedFile.name_at(self, index: Int) -> [u8] fails Unreadable {

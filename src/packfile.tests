@@ -30,11 +30,48 @@ fn sealed(take body: List<u8>) -> List<u8> {
 test "streets are found by name, and read as the format says" {
   bytes = sealed(sample_body())
   file = open(bytes)
-  expect file.tolerance == 5 and file.street_count() == 3
-  expect file.find("a") == flat_but(50, [(32, 100)])
-  expect file.find("bb") == flat_but(7, [(70, 700)])
+  expect file.leeway == Leeway { tolerance: 5 } and file.street_count() == 3
+  expect file.find("a")?.times == flat_but(50, [(32, 100)])
+  expect file.find("bb")?.times == flat_but(7, [(70, 700)])
   expect file.street_at(2) == Street { name: "ccc", times: flat_but(16, [(1, none), (32, 31)]) }
   for missing in ["", "A", "b", "bbb", "d"] { expect file.find(missing) is none }
+}
+
+// The same streets in version 2.
+fn body_with(percent: u8, margins: [u32]) -> List<u8> {
+  var out = concat(["STPK", [2, 5, 0], [percent], sample_body()[7..]])
+  column.put(edit out, margins)
+  out
+}
+
+test "in version 1, every street's margin is the tolerance" {
+  bytes = sealed(sample_body())
+  expect open(bytes).find(each("a", "bb", "ccc"))?.margin == 5
+}
+
+test "version 2 adds a percent, and a margin for each street" {
+  bytes = sealed(body_with(100, [0, 65535, 31]))
+  file = open(bytes)
+  expect file.leeway == Leeway { tolerance: 5, percent: 100 }
+  expect file.find("a") == Stored { times: flat_but(50, [(32, 100)]), margin: 0 }
+  expect file.find("bb") == Stored { times: flat_but(7, [(70, 700)]), margin: 65535 }
+  expect file.margin_at(2) == 31
+}
+
+test "a percent over 100, a margin over 65535 or a wrong number of margins spoils the whole file" {
+  expect refusal(sealed(body_with(101, [5, 5, 5]))) == :damaged
+  expect refusal(sealed(body_with(10, [5, 5, 65536]))) == :damaged
+  expect refusal(sealed(body_with(10, List.filled(each(0, 2, 4), u32(5))))) == :damaged
+}
+
+test "a body is refused under any other version's number" {
+  var body = each(sample_body(), body_with(0, [5, 5, 5]))
+  version = body[4]
+  for other in 0..256 {
+    if other == version { continue }
+    body[4] = u8(other)
+    expect refusal(sealed(body)) == if other is 1 | 2 { :damaged } else { :other_version }
+  }
 }
 
 fn refusal(bytes: [u8]) -> Unreadable? {
@@ -43,7 +80,7 @@ fn refusal(bytes: [u8]) -> Unreadable? {
 }
 
 test "a file with any bit flipped, or cut short anywhere, is refused" {
-  var bytes = sealed(sample_body())
+  var bytes = sealed(each(sample_body(), body_with(10, [5, 70, 0])))
   for at in 0..bytes.size {
     expect refusal(bytes[..at]) is not none
     for bit in 0..8 {
@@ -64,7 +101,7 @@ test "a good checksum doesn't excuse extra bytes, a missing profile or times out
 }
 
 test "a good checksum doesn't excuse a body that's cut short" {
-  body = sample_body()
+  body = each(sample_body(), body_with(10, [5, 70, 0]))
   for size in 5..body.size { expect refusal(sealed(body[..size])) == :damaged }
 }
 
@@ -101,10 +138,14 @@ data Parts {
   shared_profiles: List<u32> = List.filled(96, u32(65535)),
   own_profiles: List<u32> = List.filled(96, u32(7)),
   closure_patterns: List<u32> = List.filled_by(192, i => u32(Int(i == 97))),
+  version: u8 = 1,
+  percent: u8 = 10,
+  margins: List<u32> = [10, 5, 0],
 }
 
 fn Parts.bytes(self) -> List<u8> {
-  var out = concat(["STPK", [1, 5, 0]])
+  var out = concat(["STPK", [@version, 5, 0]])
+  if @version == 2 { out.push(@percent) }
   out.put_le32(u32(@names.size))
   out.extend(@names)
   column.put(edit out, @name_ends)
@@ -114,6 +155,7 @@ fn Parts.bytes(self) -> List<u8> {
   column.put(edit out, @shared_profiles)
   column.put(edit out, @own_profiles)
   column.put(edit out, @closure_patterns)
+  if @version == 2 { column.put(edit out, @margins) }
   sealed(out)
 }
 
@@ -145,6 +187,11 @@ fn Parts.checked_names(self) -> List<List<u8>>? {
 
   for days in [@shared_profiles, @own_profiles, @closure_patterns] {
     if days.size % 96 != 0 { return none }
+  }
+
+  if @version == 2 {
+    if @percent > 100 or @margins.size != @name_ends.size { return none }
+    if @margins.any(margin => margin > 65535) { return none }
   }
 
   var names = List<List<u8>>(), start = 0
@@ -179,10 +226,10 @@ fn Parts.checked_day(self, index: Int) -> Day? {
 }
 
 // One to three changes, each of which sets, adds or drops a number in one part.
-fn spoiled(seed: u64) -> Parts {
-  var parts = Parts {}, rng = random.new(seed)
+fn spoiled(version: u8, seed: u64) -> Parts {
+  var parts = Parts { version }, rng = random.new(seed)
   for _ in 0..=rng.below(3) {
-    match rng.below(8) {
+    match rng.below(if version == 1 { 8 } else { 10 }) {
       0 => spoil(edit parts.names, "abcd\n".bytes, edit rng)
       1 => spoil(edit parts.name_ends, odd_numbers, edit rng)
       2 => spoil(edit parts.bases, odd_numbers, edit rng)
@@ -190,7 +237,9 @@ fn spoiled(seed: u64) -> Parts {
       4 => spoil(edit parts.closure_numbers, odd_numbers, edit rng)
       5 => spoil(edit parts.shared_profiles, odd_numbers, edit rng)
       6 => spoil(edit parts.own_profiles, odd_numbers, edit rng)
-      else => spoil(edit parts.closure_patterns, odd_numbers, edit rng)
+      7 => spoil(edit parts.closure_patterns, odd_numbers, edit rng)
+      8 => spoil(edit parts.margins, odd_numbers, edit rng)
+      else => parts.percent = u8(rng.below(256))
     }
   }
 
@@ -209,7 +258,7 @@ fn spoil<T: Plain>(edit items: List<T>, choices: [T], edit rng: random.Rng) {
 }
 
 test "any spoiled file is read just as the format says, or else is damaged" (seed: u64) {
-  parts = spoiled(seed)
+  parts = spoiled(each(1, 2), seed)
   bytes = parts.bytes()
   names = parts.checked_names() else {
     expect refusal(bytes) == :damaged
@@ -221,7 +270,8 @@ test "any spoiled file is read just as the format says, or else is damaged" (see
   for index, spelling in names {
     text = spelling.utf8() else panic("the letters are ASCII")
     if parts.checked_day(index) is some(times) {
-      expect file.find(text) == times
+      margin = if parts.version == 1 { 5 } else { Seconds(parts.margins[index]) }
+      expect file.find(text) == Stored { times, margin }
       if Name.of(text) is some(name) {
         expect file.street_at(index) == Street { name, times }
         continue

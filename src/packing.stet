@@ -33,18 +33,20 @@ pub fn Packed.summary(self) -> Text {
 // tolerance to hold them to.
 pub spec fn stores(bytes: [u8], streets: [Street], tolerance: Seconds) -> Bool {
   file = opened(bytes) else return false
-  file.tolerance == tolerance and file.street_count() == streets.size and every street in streets {
-    stored_day(file, street.name) is some(stored)
-      and is_faithful(stored, day.corrected(street.times), Allowance {
-        leeway: Leeway { tolerance },
-      })
-  }
+  file.leeway.tolerance == tolerance
+    and file.street_count() == streets.size
+    and every street in streets {
+      stored_day(file, street.name) is some(stored)
+        and is_faithful(stored, day.corrected(street.times), Allowance {
+          leeway: Leeway { tolerance },
+        })
+    }
 }
 
 // What a reader of these bytes finds under this name.
 pub spec fn day_in(bytes: [u8], name: Str) -> Day? { stored_day(try opened(bytes), name) }
 
-pub spec fn tolerance_in(bytes: [u8]) -> Seconds? { opened(bytes)?.tolerance }
+pub spec fn tolerance_in(bytes: [u8]) -> Seconds? { opened(bytes)?.leeway.tolerance }
 
 // Takes the streets as they were given, whose names have to differ, and stores them corrected.
 pub fn pack(streets: [Street], tolerance: Seconds, max_profiles: Size) -> Packed {
@@ -96,7 +98,7 @@ fn encode(names: [Str], targets: [Target], groups: Grouping, tolerance: Seconds)
   }
 
   var out = copy packfile.signature.bytes
-  out.push(packfile.version)
+  out.push(1)
   out.put_le16(tolerance)
   out.put_le32(u32(name_bytes.size))
   out.extend(name_bytes)
@@ -116,7 +118,7 @@ fn read_back(bytes: [u8], streets: [Street], tolerance: Seconds) -> Int? {
   claim if result is not none { stores(bytes, streets, tolerance) }
 
   file = try opened(bytes)
-  if file.tolerance != tolerance or file.street_count() != streets.size { return none }
+  if file.leeway.tolerance != tolerance or file.street_count() != streets.size { return none }
   var worst = 0
   for street in streets {
     stored = try stored_day(file, street.name)
@@ -133,5 +135,5 @@ fn opened(bytes: [u8]) -> PackedFile? {
 }
 
 fn stored_day(file: PackedFile, name: Str) -> Day? {
-  file.find(name) catch _ { return none }
+  file.find(name)?.times catch _ { return none }
 }

@@ -16,10 +16,10 @@ test "shared streets, exceptions and closures read back, corrected" {
   packed = pack(sample_streets(), 5, 255)
   expect (packed.profile_count, packed.exception_count, packed.worst_error) == (1, 1, 0)
   file = packfile.open(packed.bytes)
-  expect file.find("Şair Nedim") == flat_but(100, [(32, 200)])
-  expect file.find("Bahariye") == flat_but(60, [(70, 960)])
-  expect file.find("Moda") == flat_but(300, [(32, 600), (1, none)])
-  expect file.find("Yasak") == closed_all_day()
+  expect file.find("Şair Nedim")?.times == flat_but(100, [(32, 200)])
+  expect file.find("Bahariye")?.times == flat_but(60, [(70, 960)])
+  expect file.find("Moda")?.times == flat_but(300, [(32, 600), (1, none)])
+  expect file.find("Yasak")?.times == closed_all_day()
 }
 
 test "the order of the rows makes no difference" {
@@ -65,7 +65,7 @@ test "any table packs, and keeps its closures, order and tolerance" (
   packed = pack(streets, tolerance, max_profiles)
   file = packfile.open(packed.bytes)
   for street in streets {
-    stored = file.find(street.name) else panic("the street is lost")
+    stored = file.find(street.name)?.times else panic("the street is lost")
     for q, wanted in day.corrected(street.times) {
       expect (stored[q] is none) == (street.times[q] is none)
       expect (Int(stored[q] else 0) - Int(wanted else 0)).abs() <= tolerance
@@ -92,7 +92,7 @@ test "any names are found again, and are listed in byte order with their own day
   bytes = pack(streets, 0, 255).bytes
   file = packfile.open(bytes)
   for index, street in streets.sorted_by(street => street.name.bytes) {
-    expect file.street_at(index) == street and file.find(street.name) == street.times
+    expect file.street_at(index) == street and file.find(street.name)?.times == street.times
   }
 }
 
