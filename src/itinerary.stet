@@ -32,18 +32,21 @@ pub fn plan(names: [Text], days: [Day], start: Size) -> Itinerary {
   Itinerary { names, days, start, crossings }
 }
 
-pub fn Itinerary.report(self, tolerance: Seconds) -> Text {
-  claim result.ends_with(@outcome(tolerance))
+pub fn Itinerary.report(self, margins: [Seconds]) -> Text {
+  require margins.size == @names.size
+  claim result.ends_with(@outcome(margins))
 
-  unicode.format_table(@rows(), [:left, :right, :left, :right]) + @outcome(tolerance)
+  unicode.format_table(@rows(), [:left, :right, :left, :right]) + @outcome(margins)
 }
 
 // Sets this trip beside the same one by the original table. Each runs on its own clock, so a
 // difference includes what was carried over from the streets before.
-pub fn Itinerary.comparison(self, originals: [Day], tolerance: Seconds) -> Text {
-  require originals.size == @names.size
-  claim if succeeds { result.contains(@outcome(tolerance)) }
-  claim if succeeds { result.ends_with(@mismatch_warning(originals, tolerance)) }
+pub fn Itinerary.comparison(self, originals: [Day], leeway: Leeway, margins: [Seconds]) -> Text {
+  require originals.size == @names.size, margins.size == @names.size
+  claim if succeeds { result.contains(@outcome(margins)) }
+  claim if succeeds {
+    result.ends_with(@mismatch_warning(originals, leeway, margins))
+  }
 
   original = plan(@names, originals, @start)
   var rows = @rows()
@@ -53,7 +56,7 @@ pub fn Itinerary.comparison(self, originals: [Day], tolerance: Seconds) -> Text 
   }
 
   var text = unicode.format_table(rows, [:left, :right, :left, :right, :left, :left, :right])
-  text.add(@outcome(tolerance))
+  text.add(@outcome(margins))
   text.add("By the original table: {@versus(original)}.\n")
 
   // Otherwise a correction would look like an error of the packing.
@@ -62,19 +65,19 @@ pub fn Itinerary.comparison(self, originals: [Day], tolerance: Seconds) -> Text 
     text.add("By the corrected table: {@versus(plan(@names, fixed, @start))}.\n")
   }
 
-  text + @mismatch_warning(originals, tolerance)
+  text + @mismatch_warning(originals, leeway, margins)
 }
 
 // The total, and then any warning that a closing could overturn it.
-fn Itinerary.outcome(self, tolerance: Seconds) -> Text {
-  claim result.ends_with(@closing_warning(tolerance))
+fn Itinerary.outcome(self, margins: [Seconds]) -> Text {
+  claim result.ends_with(@closing_warning(margins))
 
-  "Total: {@total_text()}.\n" + @closing_warning(tolerance)
+  "Total: {@total_text()}.\n" + @closing_warning(margins)
 }
 
 // Empty, unless the file can't tell whether the courier gets into some street before it closes.
-fn Itinerary.closing_warning(self, tolerance: Seconds) -> Text {
-  claim if reckoning.windows(@days, @start, tolerance) returns reached {
+fn Itinerary.closing_warning(self, margins: [Seconds]) -> Text {
+  claim if reckoning.windows(@days, @start, margins) returns reached {
     end = reached[@days.size]
     if reckoning.first_too_near(@days, reached) is some(near) {
       result
@@ -84,33 +87,34 @@ fn Itinerary.closing_warning(self, tolerance: Seconds) -> Text {
     }
   }
 
-  windows = reckoning.windows(@days, @start, tolerance)
+  windows = reckoning.windows(@days, @start, margins)
   closing = reckoning.first_too_near(@days, windows) else return ""
   end = windows[@days.size]
   "Too near to call: {@names[closing.position]} closes at {time_text(closing.time)}. "
     + "The route may end from {time_text(end.early)} to {time_text(end.late)}.\n"
 }
 
-// Whether packing the original could have stored this day.
-spec fn could_come_from(stored: Day, original: Day, tolerance: Seconds) -> Bool {
-  is_faithful(stored, day.corrected(original), Allowance { leeway: Leeway { tolerance } })
+// Whether packing the original could have stored this day. The margin stands in for the street's
+// limit, which the file doesn't keep.
+spec fn could_come_from(stored: Day, original: Day, leeway: Leeway, margin: Seconds) -> Bool {
+  is_faithful(stored, day.corrected(original), Allowance { leeway, limit: margin })
 }
 
 // Empty, unless a street shows that the file came from another table. It names the first that does.
-fn Itinerary.mismatch_warning(self, originals: [Day], tolerance: Seconds) -> Text {
-  require originals.size == @names.size
+fn Itinerary.mismatch_warning(self, originals: [Day], leeway: Leeway, margins: [Seconds]) -> Text {
+  require originals.size == @names.size, margins.size == @names.size
   claim result.is_empty()
-    == every i in 0..@names.size { could_come_from(@days[i], originals[i], tolerance) }
+    == every i in 0..@names.size { could_come_from(@days[i], originals[i], leeway, margins[i]) }
 
   claim result.is_empty() or any i in 0..@names.size {
     result
         == "The file wasn't packed from this table: {@names[i]} differs by more than packing allows.\n"
-      and not could_come_from(@days[i], originals[i], tolerance)
-      and every k in 0..i { could_come_from(@days[k], originals[k], tolerance) }
+      and not could_come_from(@days[i], originals[i], leeway, margins[i])
+      and every k in 0..i { could_come_from(@days[k], originals[k], leeway, margins[k]) }
   }
 
   for i, name in @names {
-    allowance = Allowance { leeway: Leeway { tolerance } }
+    allowance = Allowance { leeway, limit: margins[i] }
     if profile.faithful_error(@days[i], day.corrected(originals[i]), allowance) is none {
       return "The file wasn't packed from this table: {name} differs by more than packing allows.\n"
     }

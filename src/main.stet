@@ -2,11 +2,12 @@
 import cli
 import io
 import system
+import ./allowance { Leeway }
 import ./clock
 import ./corrections
 import ./day { Day, Seconds, in_order }
 import ./itinerary { Itinerary }
-import ./packfile { PackedFile, Unreadable }
+import ./packfile { PackedFile, Stored, Unreadable }
 import ./packing
 import ./timetable { Street }
 
@@ -68,10 +69,10 @@ claim never uses files except [files.read, io.save]
 
 // A trip that's shown is the one that was asked for, and is timed by what the named file stores.
 claim before Itinerary.report(trip, _) { was_asked_for(trip) }
-claim before Itinerary.comparison(trip, _, _) { was_asked_for(trip) }
+claim before Itinerary.comparison(trip, _, _, _) { was_asked_for(trip) }
 
 // It's compared with the named table's own rows for its streets.
-claim before Itinerary.comparison(trip, originals, _) {
+claim before Itinerary.comparison(trip, originals, _, _) {
   any cli.read<Command>(_, _, _, _, _) returned :route(_, _, options) {
     any read_table(source) returned streets {
       options.compare is some(file)
@@ -81,12 +82,18 @@ claim before Itinerary.comparison(trip, originals, _) {
   }
 }
 
-// Its warnings go by the tolerance that the file states.
-claim before Itinerary.report(_, tolerance) { was_stated(tolerance) }
-claim before Itinerary.comparison(_, _, tolerance) { was_stated(tolerance) }
+// Its warnings go by the margins, the tolerance and the percent that the file states.
+claim before Itinerary.report(trip, margins) { were_stated(margins, trip.names) }
 
-spec fn was_stated(tolerance: Seconds) -> Bool {
-  every io.read(_, _) returned bytes { packing.tolerance_in(bytes) == tolerance }
+claim before Itinerary.comparison(trip, _, leeway, margins) {
+  were_stated(margins, trip.names)
+    and every io.read(_, _) returned bytes { packing.leeway_in(bytes) == leeway }
+}
+
+spec fn were_stated(margins: [Seconds], names: [Text]) -> Bool {
+  margins.size == names.size and every io.read(_, _) returned bytes {
+    every i in 0..names.size { packing.street_in(bytes, names[i])?.margin == margins[i] }
+  }
 }
 
 spec fn are_rows(days: [Day], names: [Text], streets: [Street]) -> Bool {
@@ -107,7 +114,7 @@ spec fn was_asked_for(trip: Itinerary) -> Bool {
 spec fn were_read(days: [Day], names: [Text], packed: Path) -> Bool {
   days.size == names.size and any io.read(path, _) returned bytes {
     path == packed and every i in 0..names.size {
-      packing.day_in(bytes, names[i]) == days[i] and in_order(days[i])
+      packing.street_in(bytes, names[i])?.times == days[i] and in_order(days[i])
     }
   }
 }
@@ -169,24 +176,23 @@ fn route(packed: Path, names: [Text], start: Size, original: Path?) {
     last Itinerary.comparison returned report and print(report) returned _
   }
 
-  (days, tolerance) = route_in_packed(packed, names)
+  (streets, leeway) = route_in_packed(packed, names)
+  days = streets.map(street => street.times)
+  margins = streets.map(street => street.margin)
   trip = itinerary.plan(names, days, start) catch e { fail never_open(packed, e.name) }
   if original is some(source) {
     originals = route_in_table(source, names)
-    report = trip.comparison(originals, tolerance) catch e { fail never_open(source, e.name) }
+    report = trip.comparison(originals, leeway, margins) catch e { fail never_open(source, e.name) }
     print(report)
   } else {
-    print(trip.report(tolerance))
+    print(trip.report(margins))
   }
 }
 
-// Decodes only the streets that are named. It also returns the file's tolerance.
-fn route_in_packed(packed: Path, names: [Text]) -> (List<Day>, Seconds) {
+// Decodes only the streets that are named. It also returns the file's leeway.
+fn route_in_packed(packed: Path, names: [Text]) -> (List<Stored>, Leeway) {
   with_packed(packed, file => {
-    (
-      names.map(name => file.find(name)?.times else fail no_such_street(packed, name)),
-      file.leeway.tolerance,
-    )
+    (names.map(name => file.find(name) else fail no_such_street(packed, name)), file.leeway)
   })
 }
 

@@ -5,7 +5,7 @@ import ./allowance { Allowance, Leeway, Target }
 import ./column
 import ./day { Day, Seconds, quarters }
 import ./grouping { Grouping }
-import ./packfile { PackedFile }
+import ./packfile { PackedFile, Stored }
 import ./profile { Closures, is_faithful }
 import ./timetable { Street }
 
@@ -36,17 +36,17 @@ pub spec fn stores(bytes: [u8], streets: [Street], tolerance: Seconds) -> Bool {
   file.leeway.tolerance == tolerance
     and file.street_count() == streets.size
     and every street in streets {
-      stored_day(file, street.name) is some(stored)
-        and is_faithful(stored, day.corrected(street.times), Allowance {
+      look_up(file, street.name) is some(stored)
+        and is_faithful(stored.times, day.corrected(street.times), Allowance {
           leeway: Leeway { tolerance },
         })
     }
 }
 
 // What a reader of these bytes finds under this name.
-pub spec fn day_in(bytes: [u8], name: Str) -> Day? { stored_day(try opened(bytes), name) }
+pub spec fn street_in(bytes: [u8], name: Str) -> Stored? { look_up(try opened(bytes), name) }
 
-pub spec fn tolerance_in(bytes: [u8]) -> Seconds? { opened(bytes)?.leeway.tolerance }
+pub spec fn leeway_in(bytes: [u8]) -> Leeway? { opened(bytes)?.leeway }
 
 // Takes the streets as they were given, whose names have to differ, and stores them corrected.
 pub fn pack(streets: [Street], tolerance: Seconds, max_profiles: Size) -> Packed {
@@ -121,10 +121,13 @@ fn read_back(bytes: [u8], streets: [Street], tolerance: Seconds) -> Int? {
   if file.leeway.tolerance != tolerance or file.street_count() != streets.size { return none }
   var worst = 0
   for street in streets {
-    stored = try stored_day(file, street.name)
-    worst = max(worst, try profile.faithful_error(stored, day.corrected(street.times), Allowance {
-      leeway: Leeway { tolerance },
-    }))
+    stored = try look_up(file, street.name)
+    worst = max(
+      worst,
+      try profile.faithful_error(stored.times, day.corrected(street.times), Allowance {
+        leeway: Leeway { tolerance },
+      }),
+    )
   }
 
   worst
@@ -134,6 +137,6 @@ fn opened(bytes: [u8]) -> PackedFile? {
   packfile.open(bytes) catch _ { return none }
 }
 
-fn stored_day(file: PackedFile, name: Str) -> Day? {
-  file.find(name)?.times catch _ { return none }
+fn look_up(file: PackedFile, name: Str) -> Stored? {
+  file.find(name) catch _ { return none }
 }

@@ -103,7 +103,7 @@ test "a forged file with a good checksum can't hang the reader" (position: u16, 
   bytes.put_le32(crc.crc32(0, bytes))
   tasks.isolated(limits: tasks.Limits { cpu: :total(1s), memory: 1 << 28 }, () => {
     file = opened(bytes) else return
-    _ = stored_day(file, "Moda")
+    _ = look_up(file, "Moda")
     for index in 0..file.street_count() {
       _ = file.street_at(index) catch _ { return }
     }

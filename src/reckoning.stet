@@ -1,5 +1,5 @@
 // How early and how late a courier may really be along a route, given that each stored time may be
-// off by the tolerance, and the closings that fall in between.
+// off by its street's margin, and the closings that fall in between.
 import ./crossing { Crossing, cross, cross_all, is_timing }
 import ./day { Day, Seconds, in_order, quarter_seconds, quarters }
 import ./profile { is_within }
@@ -11,18 +11,19 @@ pub data Window { early: Size, late: Size }
 pub data Closing { position: Size, time: Int }
 
 // Whether both reckonings set off at the start, and go on from each street as they should.
-pub spec fn is_reckoning(reached: [Window], route: [Day], start: Int, tolerance: Int) -> Bool {
+pub spec fn is_reckoning(reached: [Window], route: [Day], start: Int, margins: [Seconds]) -> Bool {
   reached.size == route.size + 1
+    and margins.size == route.size
     and reached[0].early == start
     and reached[0].late == start
-    and every i in 0..route.size { is_step(route[i], reached[i], reached[i + 1], tolerance) }
+    and every i in 0..route.size { is_step(route[i], reached[i], reached[i + 1], margins[i]) }
 }
 
-spec fn is_step(street: Day, reached: Window, left: Window, tolerance: Int) -> Bool {
+spec fn is_step(street: Day, reached: Window, left: Window, margin: Int) -> Bool {
   cross(street, reached.early) is some(early)
     and cross(street, reached.late) is some(late)
-    and left.early == max(early.leave - tolerance, early.enter)
-    and left.late == late.leave + tolerance
+    and left.early == max(early.leave - margin, early.enter)
+    and left.late == late.leave + margin
 }
 
 // Whether the street is closed at this second, and was open the second before.
@@ -54,21 +55,22 @@ pub spec fn is_first_too_near(closing: Closing, route: [Day], reached: [Window])
 
 // Returns a window for reaching each street, and then one for leaving the last. Every street has to
 // open at some time.
-pub fn windows(route: [Day], start: Size, tolerance: Seconds) -> List<Window> {
-  claim is_reckoning(result, route, start, tolerance)
+pub fn windows(route: [Day], start: Size, margins: [Seconds]) -> List<Window> {
+  require margins.size == route.size
+  claim is_reckoning(result, route, start, margins)
 
   var reached: List<Window> = [Window { early: start, late: start }]
   for position, street in route {
-    reached.push(on_leaving(street, reached[position], tolerance))
+    reached.push(on_leaving(street, reached[position], margins[position]))
   }
 
   reached
 }
 
-fn on_leaving(street: Day, reached: Window, tolerance: Seconds) -> Window {
+fn on_leaving(street: Day, reached: Window, margin: Seconds) -> Window {
   early = cross(street, reached.early) else panic("the street opens")
   late = cross(street, reached.late) else panic("the street opens")
-  Window { early: max(early.leave - tolerance, early.enter), late: late.leave + tolerance }
+  Window { early: max(early.leave - margin, early.enter), late: late.leave + margin }
 }
 
 // The earliest closing of the first street that's too near to call.
@@ -116,9 +118,9 @@ fn first_closing(street: Day, window: Window) -> Int? {
 }
 
 // Whether each street of the file's route is true to that of the corrected table's.
-spec fn was_packed_from(stored: [Day], wanted: [Day], tolerance: Int) -> Bool {
-  stored.size == wanted.size and every i in 0..wanted.size {
-    in_order(wanted[i]) and is_within(stored[i], wanted[i], tolerance)
+spec fn was_packed_from(stored: [Day], wanted: [Day], margins: [Seconds]) -> Bool {
+  stored.size == wanted.size and margins.size == wanted.size and every i in 0..wanted.size {
+    in_order(wanted[i]) and is_within(stored[i], wanted[i], margins[i])
   }
 }
 
@@ -128,16 +130,16 @@ pub proof fn table_ends_in_the_window(
   stored: [Day],
   wanted: [Day],
   start: Size,
-  tolerance: Seconds,
+  margins: [Seconds],
 ) {
-  require was_packed_from(stored, wanted, tolerance), wanted.size > 0
-  claim if windows(stored, start, tolerance) returns reached
+  require was_packed_from(stored, wanted, margins), wanted.size > 0
+  claim if windows(stored, start, margins) returns reached
       and cross_all(wanted, start) returns real {
     reached[wanted.size].early <= real[wanted.size - 1].leave <= reached[wanted.size].late
   }
 
-  if windows(stored, start, tolerance) returns reached and cross_all(wanted, start) returns real {
-    stays_in_windows(stored, wanted, real, reached, start, tolerance, wanted.size)
+  if windows(stored, start, margins) returns reached and cross_all(wanted, start) returns real {
+    stays_in_windows(stored, wanted, real, reached, start, margins, wanted.size)
   }
 }
 
@@ -147,11 +149,11 @@ pub proof fn no_warning_means_no_surprise(
   stored: [Day],
   wanted: [Day],
   start: Size,
-  tolerance: Seconds,
+  margins: [Seconds],
   at: Size,
 ) {
-  require was_packed_from(stored, wanted, tolerance), at < wanted.size
-  claim if windows(stored, start, tolerance) returns reached
+  require was_packed_from(stored, wanted, margins), at < wanted.size
+  claim if windows(stored, start, margins) returns reached
       and first_too_near(stored, reached) is none
       and cross_all(stored, start) returns told
       and cross_all(wanted, start) returns real {
@@ -159,31 +161,39 @@ pub proof fn no_warning_means_no_surprise(
       and not closes_within(wanted[at], real[at].arrive, told[at].arrive)
   }
 
-  if windows(stored, start, tolerance) returns reached
+  if windows(stored, start, margins) returns reached
       and cross_all(stored, start) returns told
       and cross_all(wanted, start) returns real {
-    stays_in_windows(stored, stored, told, reached, start, tolerance, at)
-    stays_in_windows(stored, wanted, real, reached, start, tolerance, at)
+    stays_in_windows(stored, stored, told, reached, start, margins, at)
+    stays_in_windows(stored, wanted, real, reached, start, margins, at)
   }
 }
 
-// With no tolerance, the two reckonings never part, so nothing is too near to call.
-pub proof fn exact_file_never_warns(route: [Day], start: Size) {
-  claim if windows(route, start, 0) returns reached { first_too_near(route, reached) is none }
+// If every margin is 0, the two reckonings never part, so nothing is too near to call.
+pub proof fn exact_file_never_warns(route: [Day], start: Size, margins: [Seconds]) {
+  require margins.size == route.size, every margin in margins { margin == 0 }
+  claim if windows(route, start, margins) returns reached { first_too_near(route, reached) is none }
 
-  if windows(route, start, 0) returns reached {
+  if windows(route, start, margins) returns reached {
     prove every i in 0..route.size { reached[i].early == reached[i].late } by {
-      stay_together(route, reached, start, i)
+      stay_together(route, reached, start, margins, i)
     }
   }
 }
 
-proof fn stay_together(route: [Day], reached: [Window], start: Int, count: Int) {
-  require is_reckoning(reached, route, start, 0), 0 <= count <= route.size
+proof fn stay_together(
+  route: [Day],
+  reached: [Window],
+  start: Int,
+  margins: [Seconds],
+  count: Int,
+) {
+  require every margin in margins { margin == 0 }
+  require is_reckoning(reached, route, start, margins), 0 <= count <= route.size
   decreases count
   claim reached[count].early == reached[count].late
 
-  if count > 0 { stay_together(route, reached, start, count - 1) }
+  if count > 0 { stay_together(route, reached, start, margins, count - 1) }
 }
 
 // A trip by the table is inside the window once it has crossed `count` streets.
@@ -193,11 +203,11 @@ proof fn stays_in_windows(
   real: [Crossing],
   reached: [Window],
   start: Int,
-  tolerance: Int,
+  margins: [Seconds],
   count: Int,
 ) {
-  require was_packed_from(stored, wanted, tolerance), 0 <= count <= wanted.size
-  require is_timing(real, wanted, start), is_reckoning(reached, stored, start, tolerance)
+  require was_packed_from(stored, wanted, margins), 0 <= count <= wanted.size
+  require is_timing(real, wanted, start), is_reckoning(reached, stored, start, margins)
   decreases count
   claim reached[count].early
     <= (if count == 0 { start } else { real[count - 1].leave })
@@ -205,8 +215,8 @@ proof fn stays_in_windows(
 
   if count == 0 { return }
   i = count - 1
-  stays_in_windows(stored, wanted, real, reached, start, tolerance, i)
-  leaves_in_window(stored[i], wanted[i], reached[i], reached[count], tolerance, real[i].arrive)
+  stays_in_windows(stored, wanted, real, reached, start, margins, i)
+  leaves_in_window(stored[i], wanted[i], reached[i], reached[count], margins[i], real[i].arrive)
 }
 
 // By the table, the courier leaves between those who arrive at the window's two ends.
@@ -215,11 +225,11 @@ proof fn leaves_in_window(
   wanted: Day,
   reached: Window,
   left: Window,
-  tolerance: Int,
+  margin: Int,
   arrive: Int,
 ) {
-  require in_order(wanted), is_within(stored, wanted, tolerance)
-  require is_step(stored, reached, left, tolerance), reached.early <= arrive <= reached.late
+  require in_order(wanted), is_within(stored, wanted, margin)
+  require is_step(stored, reached, left, margin), reached.early <= arrive <= reached.late
   claim if cross(wanted, arrive) is some(real) { left.early <= real.leave <= left.late }
 
   crossing.can_be_timed(wanted, reached.early)
@@ -227,7 +237,7 @@ proof fn leaves_in_window(
   crossing.later_never_leaves_earlier(wanted, reached.early, arrive)
   crossing.later_never_leaves_earlier(wanted, arrive, reached.late)
 
-  // The file has each of those two crossings to within the tolerance.
-  crossing.faithful_at_every_second(stored, wanted, tolerance, reached.early)
-  crossing.faithful_at_every_second(stored, wanted, tolerance, reached.late)
+  // The file has each of those two crossings to within the margin.
+  crossing.faithful_at_every_second(stored, wanted, margin, reached.early)
+  crossing.faithful_at_every_second(stored, wanted, margin, reached.late)
 }

@@ -1,24 +1,27 @@
 import random
+import ./allowance { Allowance, Percent }
 import ./samples { Quarter, allowing, flat, flat_but }
 import ./profile
 
 fn window(early: Size, late: Size) -> Window { Window { early, late } }
 
-test "the reckonings part by the tolerance on each street" {
+test "the reckonings part by each street's own margin" {
   route = [flat(100), flat(60)]
-  expect windows(route, 10, 5) == [window(10, 10), window(105, 115), window(160, 180)]
-  expect windows(route, 10, 0) == [window(10, 10), window(110, 110), window(170, 170)]
-  expect windows([], 10, 5) == [window(10, 10)]
+  expect windows(route, 10, [5, 5]) == [window(10, 10), window(105, 115), window(160, 180)]
+  expect windows(route, 10, [0, 7]) == [window(10, 10), window(110, 110), window(163, 177)]
+  expect windows(route, 10, [0, 0]) == [window(10, 10), window(110, 110), window(170, 170)]
+  expect windows([], 10, []) == [window(10, 10)]
 }
 
 test "the early one never leaves a street before entering it, even after a wait" {
-  expect windows([flat(2)], 10, 5)[1] == window(10, 17)
-  expect windows([flat_but(2, [(0, none)])], 10, 5)[1] == window(900, 907)
+  expect windows([flat(2)], 10, [5])[1] == window(10, 17)
+  expect windows([flat_but(2, [(0, none)])], 10, [5])[1] == window(900, 907)
 }
 
 test "each reckoning goes by the street's time when it gets there, and a wait brings them together" {
-  expect windows([flat(100), flat_but(0, [(1, 1800)])], 0, 5)[2] == window(280, 320)
-  expect windows([flat(100), flat(100), flat_but(60, [(0, none)])], 0, 5)[3] == window(955, 965)
+  expect windows([flat(100), flat_but(0, [(1, 1800)])], 0, [5, 5])[2] == window(280, 320)
+  expect windows([flat(100), flat(100), flat_but(60, [(0, none)])], 0, [5, 5, 5])[3]
+    == window(955, 965)
 }
 
 test "a closing counts if it's after the early reckoning, and no later than the late one" {
@@ -44,14 +47,14 @@ test "a window of many days gives the earliest closing, even a whole day on" {
 
 test "the first street that's too near to call is named, though a later one closes sooner" {
   route = [flat(1000), flat_but(0, [(2, none)]), flat_but(0, [(1, none)])]
-  reached = windows(route, 0, 1000)
+  reached = windows(route, 0, [1000, 1000, 1000])
   expect first_closing(route[2], reached[2]) == 900
   expect first_too_near(route, reached) == Closing { position: 1, time: 1800 }
 }
 
 // A street in the table and in the file. It has jams and closures in the first two hours, and most
-// of its stored times are off by the whole tolerance.
-fn wanted_and_stored(tolerance: Seconds, edit rng: random.Rng) -> (Day, Day) {
+// of its stored times are off by the whole allowance.
+fn wanted_and_stored(allowance: Allowance, edit rng: random.Rng) -> (Day, Day) {
   var given = flat(Seconds(rng.below(400)))
   for q in 0..8 {
     if rng.below(4) == 0 {
@@ -60,13 +63,15 @@ fn wanted_and_stored(tolerance: Seconds, edit rng: random.Rng) -> (Day, Day) {
   }
 
   wanted = day.corrected(given)
-  error = (rng.below(3) - 1) * tolerance
-  var stored = wanted
+  direction = rng.below(3) - 1
+  var stored = copy wanted
   for edit time in stored {
-    time = time.map(seconds => Seconds(max(Int(seconds) + error, 0)))
+    time = time.map(seconds => Seconds(max(Int(seconds) + direction * allowance.at(seconds), 0)))
   }
 
-  expect profile.faithful_error(stored, wanted, allowing(tolerance)) is not none
+  // A percent makes a steep fall steeper still, which no file may do.
+  stored = day.corrected(stored)
+  expect profile.faithful_error(stored, wanted, allowance) is not none
   (wanted, stored)
 }
 
@@ -80,12 +85,19 @@ fn closes_between(street: Day, one: Int, other: Int) -> Bool {
 test "the table's own trip stays in the windows, and is never surprised without a warning" (
   seed: u64,
   tolerance: u8,
+  percent: Percent,
 ) {
   var rng = random.new(seed)
-  streets = List.filled_by(5, _ => wanted_and_stored(tolerance, edit rng))
+  usual = allowing(tolerance, each(0, percent))
+  allowances = List.filled_by(5, _ => {
+    if rng.below(4) == 0 { Allowance { ..usual, limit: Seconds(rng.below(30)) } } else { usual }
+  })
+
+  streets = allowances.map(allowance => wanted_and_stored(allowance, edit rng))
   (wanted, stored) = (streets.map(pair => pair.0), streets.map(pair => pair.1))
+  margins = List.filled_by(5, i => allowances[i].margin(wanted[i]))
   for start in 0..1800 by 37 {
-    reached = windows(stored, start, tolerance)
+    reached = windows(stored, start, margins)
     is_warned = first_too_near(stored, reached) is not none
     told = crossing.cross_all(stored, start)
     for i, real in crossing.cross_all(wanted, start) {
