@@ -12,8 +12,22 @@ pub const no_limit = 65535
 // What one street is allowed.
 pub data Allowance { leeway: Leeway, limit: Seconds = no_limit }
 
+// What a table is packed to. `limits` is by street name, and is none if there was no such file.
+pub data Terms { leeway: Leeway, limits: Map<Text, Seconds>? = none }
+
 // A street's corrected day, and how closely it has to be stored.
 pub data Target { times: Day, allowance: Allowance }
+
+pub fn Terms.allowance_for(self, name: Str) -> Allowance {
+  claim result.leeway == @leeway
+  claim if @limits is some(limits) and limits.has(name) {
+    limits.get(name) == result.limit
+  } else {
+    result.limit == 65535
+  }
+
+  Allowance { leeway: @leeway, limit: @limits?.get(name) else no_limit }
+}
 
 // Whether a corrected time may be stored with an error of this many seconds.
 pub spec fn Allowance.permits(self, time: Int, error: Int) -> Bool {

@@ -2,7 +2,7 @@
 import cli
 import io
 import system
-import ./allowance { Leeway }
+import ./allowance { Leeway, Percent, Terms }
 import ./clock
 import ./corrections
 import ./day { Day, Seconds, in_order }
@@ -21,6 +21,7 @@ type Command =
 data PackOptions {
   out: cli.File,           // the packed file to write
   tolerance: Seconds = 5,  // how many seconds a stored time may be off
+  percent: Percent = 0,    // or what percent of the time, if that's more
   profiles: Size = 255,    // the most shared profiles to make
 }
 
@@ -35,19 +36,28 @@ Command is cli.Cli
 RouteOptions is cli.Cli { at as "--at HH:MM[:SS]", compare as "--compare TIMES" }
 
 PackOptions is cli.Cli {
-  out as "-o --out FILE", tolerance as "-t --tolerance SECONDS", profiles as "--profiles N"
+  out as "-o --out FILE",
+  tolerance as "-t --tolerance SECONDS",
+  percent as "--percent P",
+  profiles as "--profiles N"
+}
+
+fn PackOptions.leeway(self) -> Leeway {
+  claim result.tolerance == @tolerance and result.percent == @percent
+
+  Leeway { tolerance: @tolerance, percent: @percent }
 }
 
 // Each case holds the message for the user.
 type Failure = refused(Text) | cannot_start(Text) | write_failed(Text)
 
 // A file is saved only where the command line said. It stores the table that was named there, at
-// the tolerance that was asked for, and that same table's corrections have all been printed.
+// the terms that were asked for, and that same table's corrections have all been printed.
 claim before io.save(path, bytes, _) {
   any cli.read<Command>(_, _, _, _, _) returned :pack(times, options) {
     path == options.out.path() and any read_table(source) returned streets {
       source == times.path()
-        and packing.stores(bytes, streets, options.tolerance)
+        and packing.stores(bytes, streets, Terms { leeway: options.leeway() })
         and any io.write_stdout(text) returned _ { text == corrections.full_report(streets) }
     }
   }
@@ -135,7 +145,7 @@ fn main() -> u8 {
 fn run(command: Command) {
   match command {
     :pack(times, options) =>
-      pack(times.path(), options.out.path(), options.tolerance, options.profiles)
+      pack(times.path(), options.out.path(), options.leeway(), options.profiles)
     :route(packed, streets, options) =>
       route(packed.path(), streets, options.at.seconds, options.compare?.path())
     :unpack(packed) => unpack(packed.path())
@@ -143,7 +153,7 @@ fn run(command: Command) {
   }
 }
 
-fn pack(source: Path, out: Path, tolerance: Seconds, max_profiles: Size) {
+fn pack(source: Path, out: Path, leeway: Leeway, max_profiles: Size) {
   // Nothing is saved until the corrections have been printed, and only what was packed is saved.
   claim before io.save(_, _, _) {
     last corrections.report returned report and print(report) returned _
@@ -155,7 +165,7 @@ fn pack(source: Path, out: Path, tolerance: Seconds, max_profiles: Size) {
   refuse_overlap(source, out) catch io.Error(e) { fail Failure.cannot_start("{e}") }
   streets = read_table(source)
   print(corrections.report(streets))
-  packed = packing.pack(streets, tolerance, max_profiles)
+  packed = packing.pack(streets, Terms { leeway }, max_profiles)
   io.save(out, packed.bytes) catch e { fail Failure.write_failed("{e}") }
   print(packed.summary())
 }

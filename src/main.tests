@@ -64,6 +64,28 @@ test "pack follows its options" with scenarios {
   })
 }
 
+test "a percent is a whole number from 0 to 100" with scenarios {
+  with_tool(() => {
+    for percent in ["-1", "101", "256", "1.5", "10%", "ten"] {
+      outcome = run_command("pack city.csv -o a --percent {percent}")
+      expect outcome.exit_code == 2 and outcome.stdout == "" and read_file_bytes("a") is none
+    }
+
+    expect run_command("pack city.csv -o a --percent 100").exit_code == 0
+    expect run_command("list a").stdout.lines().map(line => "{line.cut_last(',').1 else ""}")
+      == ["margin", "200", "1860", "600", "5"]
+  })
+}
+
+test "with no percent, pack writes the bytes that it did before there was a version 2"
+    with scenarios {
+  with_tool(() => {
+    expect run_command("pack city.csv -o a {each("", "--percent 0")}").exit_code == 0
+    bytes = read_file_bytes("a") else []
+    expect bytes.size == 443 and crc.crc32(0, bytes[..439]) == 0xe829a064
+  })
+}
+
 // Flat streets, and some with a bump of each size. Which of those can share depends on the
 // tolerance.
 fn bumpy_streets() -> List<Street> {
@@ -406,7 +428,7 @@ test "list shows each street's profile, with the tolerance as its margin" with s
         largest error:         0s
 
       """
-    expect run_command("pack t.csv -o t.pack -t 7") == CommandResult { stdout: summary }
+    expect run_command("pack t.csv -o t.pack -t 7 --percent 0") == CommandResult { stdout: summary }
     stdout = "street,profile,margin\nKöprü,0,7\nSahil Yolu,own,7\nTünel,0,7\n"
     expect run_command("list t.pack") == CommandResult { stdout }
     expect run_command("list t.csv") == error(1, "t.csv: this isn't a packed file")

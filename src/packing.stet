@@ -1,9 +1,9 @@
 // Turns a table into a packed file's bytes. FORMAT.md gives the layout.
 import crc
 import parallel
-import ./allowance { Allowance, Leeway, Target }
+import ./allowance { Leeway, Target, Terms }
 import ./column
-import ./day { Day, Seconds, quarters }
+import ./day { quarters }
 import ./grouping { Grouping }
 import ./packfile { PackedFile, Stored }
 import ./profile { Closures, is_faithful }
@@ -30,17 +30,24 @@ pub fn Packed.summary(self) -> Text {
 }
 
 // Whether a reader of these bytes finds just these streets, each true to its corrected day, and the
-// tolerance to hold them to.
-pub spec fn stores(bytes: [u8], streets: [Street], tolerance: Seconds) -> Bool {
+// leeway and margins to hold them to.
+pub spec fn stores(bytes: [u8], streets: [Street], terms: Terms) -> Bool {
   file = opened(bytes) else return false
-  file.leeway.tolerance == tolerance
-    and file.street_count() == streets.size
-    and every street in streets {
-      look_up(file, street.name) is some(stored)
-        and is_faithful(stored.times, day.corrected(street.times), Allowance {
-          leeway: Leeway { tolerance },
-        })
-    }
+  file.leeway == terms.leeway and file.street_count() == streets.size and every street in streets {
+    look_up(file, street.name) is some(stored) and meets(stored, target_of(street, terms))
+  }
+}
+
+spec fn meets(stored: Stored, target: Target) -> Bool {
+  is_faithful(stored.times, target.times, target.allowance)
+    and stored.margin == target.allowance.margin(target.times)
+}
+
+fn target_of(street: Street, terms: Terms) -> Target {
+  claim result.times == day.corrected(street.times)
+  claim result.allowance == terms.allowance_for(street.name)
+
+  Target { times: day.corrected(street.times), allowance: terms.allowance_for(street.name) }
 }
 
 // What a reader of these bytes finds under this name.
@@ -49,17 +56,16 @@ pub spec fn street_in(bytes: [u8], name: Str) -> Stored? { look_up(try opened(by
 pub spec fn leeway_in(bytes: [u8]) -> Leeway? { opened(bytes)?.leeway }
 
 // Takes the streets as they were given, whose names have to differ, and stores them corrected.
-pub fn pack(streets: [Street], tolerance: Seconds, max_profiles: Size) -> Packed {
-  claim stores(result.bytes, streets, tolerance)
+pub fn pack(streets: [Street], terms: Terms, max_profiles: Size) -> Packed {
+  claim stores(result.bytes, streets, terms)
 
   // Sorting before grouping also makes the file the same for any order of rows.
   var by_name = List.filled_by(streets.size, i => i)
   by_name.sort_by(i => streets[i].name[..])
-  allowance = Allowance { leeway: Leeway { tolerance } }
-  targets = parallel.map(by_name, i => Target { times: day.corrected(streets[i].times), allowance })
+  targets = parallel.map(by_name, i => target_of(streets[i], terms))
   groups = grouping.group(targets, max_profiles)
-  bytes = encode(by_name.map(i => streets[i].name[..]), targets, groups, tolerance)
-  worst_error = read_back(bytes, streets, tolerance) else panic("the file misstates the table")
+  bytes = encode(by_name.map(i => streets[i].name[..]), targets, groups, terms)
+  worst_error = read_back(bytes, streets, terms) else panic("the file misstates the table")
   Packed {
     bytes,
     street_count: streets.size,
@@ -69,7 +75,7 @@ pub fn pack(streets: [Street], tolerance: Seconds, max_profiles: Size) -> Packed
   }
 }
 
-fn encode(names: [Str], targets: [Target], groups: Grouping, tolerance: Seconds) -> List<u8> {
+fn encode(names: [Str], targets: [Target], groups: Grouping, terms: Terms) -> List<u8> {
   var name_bytes = List<u8>(), name_ends = List<u32>()
   for name in names {
     name_bytes.extend(name)
@@ -97,9 +103,12 @@ fn encode(names: [Str], targets: [Target], groups: Grouping, tolerance: Seconds)
     closure_numbers.push(patterns.get_or_insert(profile.closures_of(target.times), next_number))
   }
 
+  // Phones already read version 1, so that's written unless the terms ask for more.
+  has_margins = terms.leeway.percent > 0 or terms.limits is not none
   var out = copy packfile.signature.bytes
-  out.push(1)
-  out.put_le16(tolerance)
+  out.push(if has_margins { 2 } else { 1 })
+  out.put_le16(terms.leeway.tolerance)
+  if has_margins { out.push(u8(terms.leeway.percent)) }
   out.put_le32(u32(name_bytes.size))
   out.extend(name_bytes)
   column.put(edit out, name_ends)
@@ -109,25 +118,26 @@ fn encode(names: [Str], targets: [Target], groups: Grouping, tolerance: Seconds)
   column.put(edit out, groups.profiles.flat_map(shape => shape.map(share => u32(share))))
   column.put(edit out, own_profiles)
   column.put(edit out, patterns.keys().flat_map(pattern => pattern.map(closed => u32(Int(closed)))))
+  if has_margins {
+    column.put(edit out, targets.map(target => u32(target.allowance.margin(target.times))))
+  }
+
   out.put_le32(crc.crc32(0, out))
   out
 }
 
 // Looks up every street as a phone would. Returns the worst error, or none if the file won't do.
-fn read_back(bytes: [u8], streets: [Street], tolerance: Seconds) -> Int? {
-  claim if result is not none { stores(bytes, streets, tolerance) }
+fn read_back(bytes: [u8], streets: [Street], terms: Terms) -> Int? {
+  claim if result is not none { stores(bytes, streets, terms) }
 
   file = try opened(bytes)
-  if file.leeway.tolerance != tolerance or file.street_count() != streets.size { return none }
+  if file.leeway != terms.leeway or file.street_count() != streets.size { return none }
   var worst = 0
   for street in streets {
     stored = try look_up(file, street.name)
-    worst = max(
-      worst,
-      try profile.faithful_error(stored.times, day.corrected(street.times), Allowance {
-        leeway: Leeway { tolerance },
-      }),
-    )
+    target = target_of(street, terms)
+    if stored.margin != target.allowance.margin(target.times) { return none }
+    worst = max(worst, try profile.faithful_error(stored.times, target.times, target.allowance))
   }
 
   worst
