@@ -7,6 +7,7 @@ import ./clock
 import ./corrections
 import ./day { Day, Seconds, in_order }
 import ./itinerary { Itinerary }
+import ./limits
 import ./packfile { PackedFile, Stored, Unreadable }
 import ./packing
 import ./timetable { Street }
@@ -22,6 +23,7 @@ data PackOptions {
   out: cli.File,           // the packed file to write
   tolerance: Seconds = 5,  // how many seconds a stored time may be off
   percent: Percent = 0,    // or what percent of the time, if that's more
+  limits: cli.File?,       // a CSV of street,seconds: the most that those streets may be off
   profiles: Size = 255,    // the most shared profiles to make
 }
 
@@ -39,6 +41,7 @@ PackOptions is cli.Cli {
   out as "-o --out FILE",
   tolerance as "-t --tolerance SECONDS",
   percent as "--percent P",
+  limits as "--limits FILE",
   profiles as "--profiles N"
 }
 
@@ -57,15 +60,29 @@ claim before io.save(path, bytes, _) {
   any cli.read<Command>(_, _, _, _, _) returned :pack(times, options) {
     path == options.out.path() and any read_table(source) returned streets {
       source == times.path()
-        and packing.stores(bytes, streets, Terms { leeway: options.leeway() })
+        and stores_as_asked(bytes, streets, options)
         and any io.write_stdout(text) returned _ { text == corrections.full_report(streets) }
     }
   }
 }
 
-// A save never lands on the table that was read, or on the report, unless that's being thrown away.
+spec fn stores_as_asked(bytes: [u8], streets: [Street], options: PackOptions) -> Bool {
+  if options.limits is some(file) {
+    any read_limits(source, known) returned by_name {
+      source == file.path()
+        and known == streets
+        and packing.stores(bytes, streets, Terms { leeway: options.leeway(), limits: by_name })
+    }
+  } else {
+    packing.stores(bytes, streets, Terms { leeway: options.leeway() })
+  }
+}
+
+// A save never lands on the table or the limits that were read, or on the report, unless that's
+// being thrown away.
 claim before io.save(path, _, _) {
   (every read_table(source) returned _ { io.is_same_file(source, path) returned false })
+    and (every read_limits(source, _) returned _ { io.is_same_file(source, path) returned false })
     and (io.is_same_file(standard_output(), path) returned false
       or io.is_same_file(nowhere(), path) returned true)
 }
@@ -144,8 +161,13 @@ fn main() -> u8 {
 
 fn run(command: Command) {
   match command {
-    :pack(times, options) =>
-      pack(times.path(), options.out.path(), options.leeway(), options.profiles)
+    :pack(times, options) => pack(
+      times.path(),
+      options.out.path(),
+      options.leeway(),
+      options.limits?.path(),
+      options.profiles,
+    )
     :route(packed, streets, options) =>
       route(packed.path(), streets, options.at.seconds, options.compare?.path())
     :unpack(packed) => unpack(packed.path())
@@ -153,7 +175,7 @@ fn run(command: Command) {
   }
 }
 
-fn pack(source: Path, out: Path, leeway: Leeway, max_profiles: Size) {
+fn pack(source: Path, out: Path, leeway: Leeway, limits_file: Path?, max_profiles: Size) {
   // Nothing is saved until the corrections have been printed, and only what was packed is saved.
   claim before io.save(_, _, _) {
     last corrections.report returned report and print(report) returned _
@@ -162,16 +184,25 @@ fn pack(source: Path, out: Path, leeway: Leeway, max_profiles: Size) {
   claim before io.save(_, bytes, _) { last packing.pack returned packed and bytes == packed.bytes }
   claim if succeeds { io.save returned _ }
 
-  refuse_overlap(source, out) catch io.Error(e) { fail Failure.cannot_start("{e}") }
+  refuse_overlap(source, limits_file, out) catch io.Error(e) { fail Failure.cannot_start("{e}") }
   streets = read_table(source)
+  terms = Terms {
+    leeway,
+    limits: if limits_file is some(path) { read_limits(path, streets) } else { none },
+  }
+
   print(corrections.report(streets))
-  packed = packing.pack(streets, Terms { leeway }, max_profiles)
+  packed = packing.pack(streets, terms, max_profiles)
   io.save(out, packed.bytes) catch e { fail Failure.write_failed("{e}") }
   print(packed.summary())
 }
 
-fn refuse_overlap(source: Path, out: Path) {
+fn refuse_overlap(source: Path, limits_file: Path?, out: Path) {
   if io.is_same_file(source, out) { fail Failure.cannot_start("--out would overwrite the table") }
+  if limits_file is some(path) and io.is_same_file(path, out) {
+    fail Failure.cannot_start("--out would overwrite the limits")
+  }
+
   if io.is_same_file(standard_output(), out) and not io.is_same_file(nowhere(), out) {
     fail Failure.cannot_start("--out is where the report is printed")
   }
@@ -291,6 +322,37 @@ fn read_table(source: Path) -> List<Street> {
   } catch e {
     match e {
       timetable.Mistake(mistake) => fail Failure.refused("{source}: {mistake.message()}")
+      io.Error(reason) => fail Failure.cannot_start("{reason}")
+    }
+  }
+}
+
+fn read_limits(source: Path, streets: [Street]) -> Map<Text, Seconds> {
+  // As with the table, the limits are those of one reader, which took every line of this file.
+  claim if succeeds {
+    last limits.Reader.finish returned by_name and result == by_name
+  }
+
+  claim before io.reader(path) { path == source }
+  claim limits.Reader.new.calls.size <= 1
+  claim before limits.Reader.finish(_) {
+    io.Reader.each_line returned _ and limits.Reader.add_line never failed
+  }
+
+  claim never uses files except [io.reader, io.Reader.each_line]
+
+  var reader = limits.Reader.new(streets)
+  {
+    io.reader(source).each_line(system.no_limit, line => {
+      claim limits.Reader.add_line(_, line) called
+
+      reader.add_line(line)
+    })
+
+    reader.finish()
+  } catch e {
+    match e {
+      limits.Mistake(mistake) => fail Failure.refused("{source}: {mistake.message()}")
       io.Error(reason) => fail Failure.cannot_start("{reason}")
     }
   }

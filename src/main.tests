@@ -386,6 +386,162 @@ test "the warning goes by the file's tolerance, and not by a reopening" with sce
   })
 }
 
+fn district() -> List<Street> {
+  [
+    Street { name: "Köprü", times: flat(1200) },
+    Street { name: "Tünel", times: flat(900) },
+    Street { name: "Sahil Yolu", times: flat_but(540, [(32, 660)]) },
+    Street { name: "Çevre Yolu", times: flat_but(540, [(72, 661)]) },
+    Street { name: "Dar Sokak, 3", times: flat_but(15, [(48, 19)]) },
+    Street { name: "Kuşdili", times: flat_but(109, [(86, 2400)]) },
+    Street { name: "Çarşı", times: flat_but_closed(60, 40, 72) },
+    Street { name: "Kapalı", times: closed_all_day() },
+  ]
+}
+
+const district_limits = "street,seconds\nTünel,0\nKöprü,0\nÇarşı,4\n\"Dar Sokak, 3\",50\n"
+const district_options = "-t 2 --percent 10 --limits limits.csv --profiles 1"
+
+// The same machine, once the district has been packed as t.pack.
+fn with_packed_district(scene: fn()) {
+  with_tool(() => {
+    write_file("t.csv", table_of(district()))
+    write_file("limits.csv", district_limits)
+    stdout = """
+      corrected Kuşdili at 21:30: 2400s -> 1009s
+      Corrected 1 time on 1 street, where entering later meant leaving earlier.
+      Packed 8 streets into 622 bytes.
+        shared profiles:       1
+        streets that share:    6
+        exceptions:            2
+        largest error:         66s
+
+      """
+    expect run_command("pack t.csv -o t.pack {district_options}") == CommandResult { stdout }
+    scene()
+  })
+}
+
+test "each street gets the margin that its slowest time and its limit give it" with scenarios {
+  with_packed_district(() => {
+    stdout = """
+      street,profile,margin
+      "Dar Sokak, 3",0,2
+      Kapalı,0,2
+      Kuşdili,own,100
+      Köprü,0,0
+      Sahil Yolu,0,66
+      Tünel,0,0
+      Çarşı,0,4
+      Çevre Yolu,own,66
+
+      """
+    expect run_command("list t.pack") == CommandResult { stdout }
+  })
+}
+
+test "the reckonings go by each street's margin" with scenarios {
+  with_packed_district(() => {
+    stdout = """
+      street      wait  enter      drive  leave     original  difference
+      Köprü          -  09:25:31  20m00s  09:45:31  09:45:31          0s
+      Sahil Yolu     -  09:45:31   9m54s  09:55:25  09:54:31        +54s
+      Kuşdili        -  09:55:25   1m49s  09:57:14  09:56:20        +54s
+      Çarşı          -  09:57:14   1m00s  09:58:14  09:57:20        +54s
+      Total: 32m43s, arriving at 09:58:14.
+      Too near to call: Çarşı closes at 10:00:00. The route may end from 09:55:24 to 18:01:04.
+      By the original table: 31m49s, arriving at 09:57:20 (difference +54s).
+      By the corrected table: 31m49s, arriving at 09:57:20 (difference +54s).
+
+      """
+    expect run_command(
+      `route t.pack --at 09:25:31 --compare t.csv Köprü "Sahil Yolu" Kuşdili Çarşı`
+    ) == CommandResult { stdout }
+  })
+}
+
+test "a time that's within the margin, but beyond the percent, shows another table" with scenarios {
+  with_packed_district(() => {
+    var streets = district()
+    streets[5].times[12] = 99
+    write_file("newer.csv", table_of(streets))
+    stdout = """
+      street      wait  enter      drive  leave     original  difference
+      Köprü          -  09:25:30  20m00s  09:45:30  09:45:30          0s
+      Sahil Yolu     -  09:45:30   9m54s  09:55:24  09:54:30        +54s
+      Kuşdili        -  09:55:24   1m49s  09:57:13  09:56:19        +54s
+      Çarşı          -  09:57:13   1m00s  09:58:13  09:57:19        +54s
+      Total: 32m43s, arriving at 09:58:13.
+      By the original table: 31m49s, arriving at 09:57:19 (difference +54s).
+      By the corrected table: 31m49s, arriving at 09:57:19 (difference +54s).
+      The file wasn't packed from this table: Kuşdili differs by more than packing allows.
+
+      """
+    expect run_command(
+      `route t.pack --at 09:25:30 --compare newer.csv Köprü "Sahil Yolu" Kuşdili Çarşı`
+    ) == CommandResult { stdout }
+  })
+}
+
+test "a time that's within the percent, but beyond the margin, shows another table" with scenarios {
+  with_packed_district(() => {
+    var streets = district()
+    streets[0].times[12] = 1201
+    streets[3].times[12] = 491
+    write_file("other.csv", table_of(streets))
+    stdout = """
+      street      wait  enter      drive  leave     original  difference
+      Sahil Yolu     -  07:00:00   9m54s  07:09:54  07:09:00        +54s
+      Çevre Yolu     -  07:09:54   9m00s  07:18:54  07:18:00        +54s
+      Köprü          -  07:18:54  20m00s  07:38:54  07:38:00        +54s
+      Total: 38m54s, arriving at 07:38:54.
+      By the original table: 38m00s, arriving at 07:38:00 (difference +54s).
+      The file wasn't packed from this table: Köprü differs by more than packing allows.
+
+      """
+    expect run_command(
+      `route t.pack --at 07:00:00 --compare other.csv "Sahil Yolu" "Çevre Yolu" Köprü`
+    ) == CommandResult { stdout }
+  })
+}
+
+test "the order of the rows makes no difference, in the table or the limits" with scenarios {
+  with_packed_district(() => {
+    write_file("t.csv", table_of(district().reversed()))
+    write_file(
+      "limits.csv",
+      "street,seconds\n" + district_limits.lines()[1..].reversed().join("\n"),
+    )
+    expect run_command("pack t.csv -o u.pack {district_options}").exit_code == 0
+    expect read_file_bytes("u.pack") == read_file_bytes("t.pack")
+  })
+}
+
+test "limits hold without a percent, and make a file of version 2" with scenarios {
+  with_tool(() => {
+    write_file("limits.csv", "street,seconds\nAkarsu,0\nModa,0\nYasak,9\n")
+    expect run_command("pack city.csv -o a --limits limits.csv").stdout
+      .ends_with("largest error:         0s\n")
+    expect read_file_bytes("a")?.get(4) == 2
+    expect run_command("list a").stdout.lines().map(line => "{line.cut_last(',').1 else ""}")
+      == ["margin", "0", "5", "0", "5"]
+  })
+}
+
+test "with limits that won't do, nothing is saved and there's no report" with scenarios {
+  with_packed_district(() => {
+    write_file("typo.csv", "street,seconds\nKöprü,0\nTunel,0\nKöprü,5\n")
+    expect run_command("pack t.csv -o u.pack --percent 10 --limits typo.csv")
+      == error(1, "typo.csv: line 3: the table has no such street")
+    expect run_command("pack t.csv -o u.pack --limits t.csv")
+      == error(1, "t.csv: line 1: expected the header street,seconds")
+    expect run_command("pack t.csv -o u.pack --limits x") == error(2, `"x": no such file or folder`)
+    expect run_command("pack t.csv -o ./limits.csv --limits limits.csv")
+      == error(2, "--out would overwrite the limits")
+    expect read_file_bytes("u.pack") is none and read_file("limits.csv") == district_limits
+  })
+}
+
 test "unpack prints the stored times, in the order of the names" with scenarios {
   with_packed_city(() => {
     // At noon, the shared profile lies between Akarsu's shape and Moda's.
@@ -493,6 +649,17 @@ test "no row is skipped for its length or its place" with scenarios {
     expect run_command("pack long.csv -o long.pack").exit_code == 0
     expect run_command("unpack long.pack")
       == CommandResult { stdout: table_with_long_name(2, letters) }
+  })
+}
+
+test "a street can have a limit, however long its name" with scenarios {
+  with_tool(() => {
+    name = "x".repeat(1_100_000)
+    write_file("long.csv", table_with_long_name(1, name.size))
+    write_file("limits.csv", "street,seconds\n{name},1\nA,2")
+    expect run_command("pack long.csv -o long.pack --limits limits.csv").exit_code == 0
+    expect run_command("list long.pack")
+      == CommandResult { stdout: "street,profile,margin\nA,0,2\nB,0,5\n{name},0,1\n" }
   })
 }
 

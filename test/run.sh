@@ -30,6 +30,15 @@ awk 'BEGIN {
 expect_exit 0 "$PROGRAM" pack times.csv -o times.pack
 expect_text out 'corrected İnönü Caddesi at 08:00: 2000s -> 960s'
 
+# So are the limits, and a link to them is no way to overwrite them.
+printf '\357\273\277street,seconds\r\nİnönü Caddesi,70\r\n' > limits.csv
+expect_exit 0 "$PROGRAM" pack times.csv -o limited.pack --percent 10 --limits limits.csv
+expect_exit 0 "$PROGRAM" list limited.pack
+expect_text out 'İnönü Caddesi,own,70'
+ln -s limits.csv link.csv
+expect_exit 2 "$PROGRAM" pack times.csv -o link.csv --limits limits.csv
+expect_text err '--out would overwrite the limits'
+
 # The report and the packed file can't go to one place, where one would replace or spoil the other.
 for same in out /dev/stdout; do
   expect_exit 2 "$PROGRAM" pack times.csv -o "$same"
