@@ -1,10 +1,11 @@
 // How far a stored time may be from the corrected table.
 import ./day { Day, Seconds, quarters }
 
-pub type Percent = Int where 0 <= it <= 100
+pub type Percent = u8 where it <= 100
 
-// What every street of a file is allowed, unless it has a lower limit.
-pub data Leeway { tolerance: Seconds, percent: Percent = 0 }
+// What every street of a file is allowed, unless it has a lower limit. The percent's range is
+// checked where it's read, since a `where` here would make parallel.map store its targets twice.
+pub data Leeway { tolerance: Seconds, percent: u8 = 0 }
 
 // No leeway comes to more than this, so it holds nothing back.
 pub const no_limit = 65535
@@ -38,7 +39,9 @@ pub spec fn Allowance.permits(self, time: Int, error: Int) -> Bool {
 pub fn Allowance.at(self, time: Seconds) -> Seconds {
   claim @permits(time, result) and not @permits(time, Int(result) + 1)
 
-  min(max(@leeway.tolerance, Seconds(@leeway.percent * Int(time) / 100)), @limit)
+  // The search spends most of its time here, and this saves it the arithmetic.
+  if @leeway.percent == 0 { return min(@leeway.tolerance, @limit) }
+  Seconds(min(max(u32(@leeway.tolerance), u32(@leeway.percent) * time / 100), u32(@limit)))
 }
 
 // The allowance of the day's slowest time, which is taken as 0 if it's closed all day.

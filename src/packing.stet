@@ -108,7 +108,7 @@ fn encode(names: [Str], targets: [Target], groups: Grouping, terms: Terms) -> Li
   var out = copy packfile.signature.bytes
   out.push(if has_margins { 2 } else { 1 })
   out.put_le16(terms.leeway.tolerance)
-  if has_margins { out.push(u8(terms.leeway.percent)) }
+  if has_margins { out.push(terms.leeway.percent) }
   out.put_le32(u32(name_bytes.size))
   out.extend(name_bytes)
   column.put(edit out, name_ends)

@@ -137,13 +137,14 @@ fn steepest_base(profile: Profile, times: Day) -> Int {
   steepest
 }
 
+// Neighboring quarters are alike, so hopping about the day finds a misfit much sooner. 37 has no
+// factor in common with 96, so each quarter still comes up once.
+const hops: List<Int> = List.filled_by(quarters, step => step * 37 % quarters)
+
 // The lowest and highest bases that keep every open quarter within its time's reach.
 pub fn base_range(profile: Profile, times: Day, reach: fn(Seconds) -> Size) -> (Seconds, Seconds)? {
   var low = Seconds(0), high = Seconds(65535)
-  for step in 0..quarters {
-    // Neighboring quarters are alike, so hopping about the day finds a misfit much sooner. 37 has
-    // no factor in common with 96, so each quarter still comes up once.
-    q = step * 37 % quarters
+  for q in hops {
     time = times[q] else continue
     share = profile[q]
     allowed = reach(time)

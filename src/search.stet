@@ -66,7 +66,7 @@ fn grow(seed: Day, sample: [Target]) -> Candidate {
   var shape = profile.shape_of(seed)
   var best = Candidate { shape, sharers: sample.count(target => fits(shape, target)) }
   for slack in slack_steps {
-    near = sample.filter(target => is_near(shape, target, slack)).map(target => target.times)
+    near = sample.filter(target => is_near(shape, target, slack))
     if near.size < min_sharers { break }
     shape = average_shape(shape, near)
     sharers = sample.count(target => fits(shape, target))
@@ -78,12 +78,12 @@ fn grow(seed: Day, sample: [Target]) -> Candidate {
 
 // The least-squares shape for these days, at the bases that they have under the current one. Long
 // streets count the most, which is right, since a wrong share costs them the most seconds.
-fn average_shape(current: Profile, days: [Day]) -> Profile {
+fn average_shape(current: Profile, targets: [Target]) -> Profile {
   var sums = [0.0; quarters], weights = [0.0; quarters]
-  for times in days {
-    base = F64(profile.unbiased_base(current, times))
+  for target in targets {
+    base = F64(profile.unbiased_base(current, target.times))
     for q in 0..quarters {
-      sums[q] += base * F64(times[q] else continue)
+      sums[q] += base * F64(target.times[q] else continue)
       weights[q] += base * base
     }
   }

@@ -1,5 +1,5 @@
 #!/usr/bin/env python3
-"""Packs a made-up city with the built program, and checks the file with a reader of its own.
+"""Packs made-up cities with the built program, and checks the files with a reader of its own.
 
 The reader, the correction and the timing here are written from FORMAT.md and README.md. For a
 larger city, pass the number of streets.
@@ -16,9 +16,10 @@ import zlib
 STREETS = int(sys.argv[1]) if len(sys.argv) > 1 else 20_000
 SHAPES = 24
 TOLERANCE = 5
+PERCENT = 10
 
 
-def make_city(rng):
+def make_city(rng, noise):
     """Most streets follow one of a few shapes, with noise. 1% are odd, and 3% close for a while."""
     def shape():
         peaks = [(rng.uniform(*hours) * 4, rng.uniform(3, 8), rng.uniform(0.2, 1.5))
@@ -29,7 +30,7 @@ def make_city(rng):
     shapes, city = [shape() for _ in range(SHAPES)], {}
     for number in range(STREETS):
         base = 8 + min(rng.lognormvariate(3.5, 0.9), 600)
-        day = [round(base * factor + rng.uniform(-3, 3)) for factor in rng.choice(shapes)]
+        day = [round(noise(base * factor)) for factor in rng.choice(shapes)]
         if rng.random() < 0.01:
             day[rng.randrange(96)] += rng.randrange(100, 4000)
         if rng.random() < 0.03:
@@ -49,8 +50,15 @@ def corrected(day):
             for q in range(96)]
 
 
-def decode(data):
-    assert data[:5] == b"STPK\x01" and zlib.crc32(data[:-4]) == int.from_bytes(data[-4:], "little")
+def allowance(time, percent, limit):
+    larger = max(TOLERANCE, (time or 0) * percent // 100)
+    return limit if limit is not None and limit < larger else larger
+
+
+def decode(data, version, percent):
+    """Returns each street's times, its profile as `list` shows it, and its margin."""
+    assert data[:5] == b"STPK" + bytes([version])
+    assert zlib.crc32(data[:-4]) == int.from_bytes(data[-4:], "little")
     at = 5
 
     def take(size):
@@ -64,13 +72,17 @@ def decode(data):
     def column():
         count, width = number(4), number(1)
         bits = take((count * width + 7) // 8)
-        return [int.from_bytes(bits[bit // 8:bit // 8 + 5], "little") >> bit % 8 & (1 << width) - 1
-                for bit in range(0, count * width, width)]
+        items = [int.from_bytes(bits[bit // 8:bit // 8 + 5], "little") >> bit % 8 & (1 << width) - 1
+                 for bit in range(0, count * width, width)]
+        assert width == max([1, *items]).bit_length()
+        return items
 
     assert number(2) == TOLERANCE
+    assert version == 1 or number(1) == percent
     names = take(number(4))
     ends, bases, profiles, closures, shared, own, patterns = [column() for _ in range(7)]
-    assert at == len(data) - 4
+    margins = column() if version == 2 else [TOLERANCE] * len(ends)
+    assert at == len(data) - 4 and len(margins) == len(ends)
     city = {}
     for start, end, base, profile, closure in zip([0] + ends, ends, bases, profiles, closures):
         first = profile * 96
@@ -80,7 +92,8 @@ def decode(data):
             day = own[first - len(shared):first - len(shared) + 96]
         closed = patterns[closure * 96:closure * 96 + 96]
         city[names[start:end].decode()] = [None if shut else time for shut, time in zip(closed, day)]
-    return city, collections.Counter(profile for profile in profiles if profile * 96 < len(shared))
+    shown = [profile if profile * 96 < len(shared) else "own" for profile in profiles]
+    return city, dict(zip(city, shown)), dict(zip(city, margins))
 
 
 def is_closed(day, second):
@@ -102,16 +115,16 @@ def arrival(days, now):
     return moment(now)
 
 
-def warning(city, route, start):
+def warning(city, margins, route, start):
     """A list of the one line about a closing that's too near to call, or an empty list."""
     early, late, near = start, start, None
     for name in route:
-        day = city[name]
+        day, margin = city[name], margins[name]
         near = near or next((f"{name} closes at {moment(second)}"
                              for second in range(early + 1, late + 1)
                              if is_closed(day, second) and not is_closed(day, second - 1)), None)
         entered, left = enter_and_leave(day, early)
-        early, late = max(left - TOLERANCE, entered), enter_and_leave(day, late)[1] + TOLERANCE
+        early, late = max(left - margin, entered), enter_and_leave(day, late)[1] + margin
     ends = f"The route may end from {moment(early)} to {moment(late)}."
     return [f"Too near to call: {near}. {ends}"] if near else []
 
@@ -135,70 +148,97 @@ def save_table(path, streets):
         table.writelines(table_lines(streets))
 
 
+def pack(name, streets, percent, limits):
+    save_table(f"{name}.csv", streets)
+    options = ["-t", str(TOLERANCE)]
+    if percent:
+        with open("limits.csv", "w") as file:
+            file.write("street,seconds\n")
+            file.writelines(f"{street},{limit}\n" for street, limit in limits)
+        options += ["--percent", str(percent), "--limits", "limits.csv"]
+    return run("pack", f"{name}.csv", "-o", f"{name}.pack", *options).splitlines()
+
+
 def run(*arguments):
     return subprocess.check_output([os.environ["PROGRAM"], *arguments], encoding="utf-8")
 
 
+def check(rng, given, percent, limits):
+    report = pack("city", given.items(), percent, limits.items())
+    with open("city.pack", "rb") as packed:
+        stored, profiles, margins = decode(packed.read(), 2 if percent else 1, percent)
+    sharers = collections.Counter(profile for profile in profiles.values() if profile != "own")
+    print(*report[-6:], sep="\n")
+
+    assert stored.keys() == given.keys()
+    corrections, worst = [], 0
+    for name, day in given.items():
+        assert corrected(stored[name]) == stored[name], name
+        limit = limits.get(name)
+        slowest = max(time or 0 for time in corrected(day))
+        assert margins[name] == allowance(slowest, percent, limit), name
+        for q, (was, wanted, kept) in enumerate(zip(day, corrected(day), stored[name])):
+            allowed = allowance(wanted, percent, limit)
+            assert kept is None if was is None else abs(kept - wanted) <= allowed, (name, q)
+            worst = max(worst, abs((kept or 0) - (wanted or 0)))
+            if was != wanted:
+                corrections.append(f"corrected {name} at {clock(q * 900)[:5]}: {was}s -> {wanted}s")
+    assert corrections and report[:-6] == corrections
+    assert report[-5:] == [
+        f"Packed {STREETS:,} streets into {os.path.getsize('city.pack'):,} bytes.",
+        f"  shared profiles:       {len(sharers):,}",
+        f"  streets that share:    {sum(sharers.values()):,}",
+        f"  exceptions:            {STREETS - sum(sharers.values()):,}",
+        f"  largest error:         {worst}s",
+    ]
+    assert run("unpack", "city.pack") == "".join(table_lines(sorted(stored.items())))
+    assert run("list", "city.pack").splitlines() == [
+        "street,profile,margin",
+        *(f"{name},{profiles[name]},{margins[name]}" for name in sorted(stored)),
+    ]
+
+    # At this size the search works on samples and on several cores. Neither may change the file.
+    pack("shuffled", rng.sample(list(given.items()), STREETS), percent, reversed(limits.items()))
+    assert filecmp.cmp("city.pack", "shuffled.pack", shallow=False)
+
+    # A packer that made every street an exception would pass all of the above. This counts only the
+    # most used profiles, since in a large city even the odd streets have twins to share with. A
+    # street with a limit may be held too tightly to share.
+    sharing = sum(count for _, count in sharers.most_common(2 * SHAPES))
+    assert sharing >= 0.988 * STREETS - len(limits)
+    assert min(sharers.values()) >= 2
+    assert os.path.getsize("city.pack") * 12 < os.path.getsize("city.csv")
+
+    for _ in range(3):
+        route, start = rng.sample(list(given), 300), rng.randrange(86400)
+        totals = run("route", "city.pack", "--at", clock(start), "--compare", "city.csv", *route)
+        totals = totals.splitlines()[1 + len(route):]
+        end = arrival([stored[name] for name in route], start)
+        assert totals[0].endswith(f"arriving at {end}.")
+        near = warning(stored, margins, route, start)
+        assert totals[1:1 + len(near)] == near
+        by_original = totals[1 + len(near)]
+        assert f"arriving at {arrival([given[name] for name in route], start)} (" in by_original
+        assert not any("wasn't packed" in line for line in totals)
+
+    # Few streets ever close, so these routes keep to those that do, and reach their second street
+    # at about the time it closes. The last runs for many days.
+    closing, warned = [name for name, day in given.items() if None in day], set()
+    for length in [5] * 60 + [3000]:
+        route = rng.choices(closing, k=length)
+        first, second = stored[route[0]], stored[route[1]]
+        quarter = next(q for q in range(96) if second[q] is None and second[q - 1] is not None)
+        start = (quarter * 900 - (first[quarter - 1] or 0) + rng.randint(-10, 10)) % 86400
+        lines = run("route", "city.pack", "--at", clock(start), *route).splitlines()
+        near = warning(stored, margins, route, start)
+        assert lines[2 + length:] == near
+        warned.add(bool(near))
+    assert warned == {True, False}
+
+
 rng = random.Random(1)
-given = make_city(rng)
-save_table("city.csv", given.items())
+check(rng, make_city(rng, lambda time: time + rng.uniform(-3, 3)), 0, {})
 
-report = run("pack", "city.csv", "-o", "city.pack", "-t", str(TOLERANCE)).splitlines()
-with open("city.pack", "rb") as packed:
-    stored, sharers = decode(packed.read())
-print(*report[-6:], sep="\n")
-
-assert stored.keys() == given.keys()
-corrections, worst = [], 0
-for name, day in given.items():
-    assert corrected(stored[name]) == stored[name], name
-    for q, (was, wanted, kept) in enumerate(zip(day, corrected(day), stored[name])):
-        assert kept is None if was is None else abs(kept - wanted) <= TOLERANCE, (name, q)
-        worst = max(worst, abs((kept or 0) - (wanted or 0)))
-        if was != wanted:
-            corrections.append(f"corrected {name} at {clock(q * 900)[:5]}: {was}s -> {wanted}s")
-assert corrections and report[:-6] == corrections
-assert report[-5:] == [
-    f"Packed {STREETS:,} streets into {os.path.getsize('city.pack'):,} bytes.",
-    f"  shared profiles:       {len(sharers):,}",
-    f"  streets that share:    {sum(sharers.values()):,}",
-    f"  exceptions:            {STREETS - sum(sharers.values()):,}",
-    f"  largest error:         {worst}s",
-]
-assert run("unpack", "city.pack") == "".join(table_lines(sorted(stored.items())))
-
-# At this size the search works on samples and on several cores, and neither may change the file.
-save_table("shuffled.csv", rng.sample(list(given.items()), STREETS))
-run("pack", "shuffled.csv", "-o", "shuffled.pack", "-t", str(TOLERANCE))
-assert filecmp.cmp("city.pack", "shuffled.pack", shallow=False)
-
-# A packer that made every street an exception would pass all of the above. This counts only the
-# most used profiles, since in a large city even the odd streets have twins to share with.
-assert sum(count for _, count in sharers.most_common(2 * SHAPES)) >= 0.988 * STREETS
-assert min(sharers.values()) >= 2
-assert os.path.getsize("city.pack") * 12 < os.path.getsize("city.csv")
-
-for _ in range(3):
-    route, start = rng.sample(list(given), 300), rng.randrange(86400)
-    totals = run("route", "city.pack", "--at", clock(start), "--compare", "city.csv", *route)
-    totals = totals.splitlines()[1 + len(route):]
-    assert totals[0].endswith(f"arriving at {arrival([stored[name] for name in route], start)}.")
-    near = warning(stored, route, start)
-    assert totals[1:1 + len(near)] == near
-    by_original = totals[1 + len(near)]
-    assert f"arriving at {arrival([given[name] for name in route], start)} (" in by_original
-    assert not any("wasn't packed" in line for line in totals)
-
-# Few streets ever close, so these routes keep to those that do, and reach their second street at
-# about the time it closes. The last runs for many days.
-closing, warned = [name for name, day in given.items() if None in day], set()
-for length in [5] * 60 + [3000]:
-    route = rng.choices(closing, k=length)
-    first, second = stored[route[0]], stored[route[1]]
-    quarter = next(q for q in range(96) if second[q] is None and second[q - 1] is not None)
-    start = (quarter * 900 - (first[quarter - 1] or 0) + rng.randint(-10, 10)) % 86400
-    lines = run("route", "city.pack", "--at", clock(start), *route).splitlines()
-    near = warning(stored, route, start)
-    assert lines[2 + length:] == near
-    warned.add(bool(near))
-assert warned == {True, False}
+# This one's noise is 5% of each time, and one street in 200 is held tight.
+noisy = make_city(rng, lambda time: time * rng.uniform(0.95, 1.05))
+check(rng, noisy, PERCENT, {name: rng.randrange(20) for name in list(noisy)[::200]})
