@@ -1,12 +1,13 @@
 // Turns a table into a packed file's bytes. FORMAT.md gives the layout.
 import crc
 import parallel
-import ./allowance { Leeway, Target, Terms }
+import ./allowance { Allowance, Leeway, Target, Terms }
 import ./column
+import ./crossing { cross }
 import ./day { quarters }
 import ./grouping { Grouping }
 import ./packfile { PackedFile, Stored }
-import ./profile { Closures, is_faithful }
+import ./profile { Closures, is_faithful, is_within }
 import ./timetable { Street }
 
 // `worst_error` is the most seconds by which a stored time differs from the corrected table.
@@ -149,4 +150,42 @@ fn opened(bytes: [u8]) -> PackedFile? {
 
 fn look_up(file: PackedFile, name: Str) -> Stored? {
   file.find(name) catch _ { return none }
+}
+
+// A file's margins bound its errors, as the reckonings need, and its own table passes a comparison.
+pub proof fn margins_can_be_trusted(bytes: [u8], streets: [Street], terms: Terms, row: Size) {
+  require stores(bytes, streets, terms), row < streets.size
+  claim street_in(bytes, streets[row].name) is some(stored)
+    and is_within(stored.times, day.corrected(streets[row].times), stored.margin)
+    and is_faithful(stored.times, day.corrected(streets[row].times), Allowance {
+      leeway: terms.leeway,
+      limit: stored.margin,
+    })
+
+  stored = street_in(bytes, streets[row].name) else return
+  target = target_of(streets[row], terms)
+  profile.margin_bounds_every_time(stored.times, target.times, target.allowance)
+}
+
+// Whatever the tolerance and the percent, and at whatever second a courier comes to a street, the
+// file is never off by more than the street's limit.
+pub proof fn no_limit_is_ever_broken(
+  bytes: [u8],
+  streets: [Street],
+  terms: Terms,
+  row: Size,
+  arrive: Size,
+) {
+  require stores(bytes, streets, terms), row < streets.size
+  claim if terms.limits?.get(streets[row].name) is some(limit)
+      and cross(day.corrected(streets[row].times), arrive) is some(real) {
+    street_in(bytes, streets[row].name) is some(stored)
+      and cross(stored.times, arrive) is some(told)
+      and (told.leave - real.leave).abs() <= limit
+  }
+
+  margins_can_be_trusted(bytes, streets, terms, row)
+  stored = street_in(bytes, streets[row].name) else return
+  wanted = day.corrected(streets[row].times)
+  crossing.faithful_at_every_second(stored.times, wanted, stored.margin, arrive)
 }

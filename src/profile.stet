@@ -38,6 +38,14 @@ pub spec fn is_within(stored: Day, wanted: Day, margin: Int) -> Bool {
   }
 }
 
+// No time of a faithful day is off by more than the margin. So the margin can stand in for the
+// street's limit, as it does when a route is compared.
+pub proof fn margin_bounds_every_time(stored: Day, wanted: Day, allowance: Allowance) {
+  require is_faithful(stored, wanted, allowance)
+  claim is_within(stored, wanted, allowance.margin(wanted))
+  claim is_faithful(stored, wanted, Allowance { ..allowance, limit: allowance.margin(wanted) })
+}
+
 spec fn error_at(stored: Day, wanted: Day, q: Int) -> Int {
   if not (0 <= q < 96) { return 0 }
   (Int(stored[q] else 0) - Int(wanted[q] else 0)).abs()
@@ -99,6 +107,7 @@ fn scaled(base: Seconds, share: u16) -> Int { (Int(base) * Int(share) + whole / 
 pub fn fit(profile: Profile, times: Day, allowance: Allowance) -> Fit? {
   claim if result is some(found) {
     is_faithful(expand(profile, found.base, closures_of(times)), times, allowance)
+      and found.error <= allowance.limit
   }
 
   (low, high) = try base_range(profile, times, time => allowance.at(time))
@@ -116,6 +125,7 @@ pub fn fit(profile: Profile, times: Day, allowance: Allowance) -> Fit? {
 fn fit_at(base: Seconds, profile: Profile, times: Day, allowance: Allowance) -> Fit? {
   claim if result is some(found) {
     is_faithful(expand(profile, found.base, closures_of(times)), times, allowance)
+      and found.error <= allowance.limit
   }
 
   error = try faithful_error(expand(profile, base, closures_of(times)), times, allowance)

@@ -18,7 +18,9 @@ pub const min_sharers = 2
 
 // Each allowance is multiplied by each of these in turn as a profile is grown. A seed's own noise
 // can keep out all its likes, so the first steps are loose, and averaging then removes the noise.
-const slack_steps = [3, 2, 2, 1, 1]
+const slack_steps: [Slack; 5] = [3, 2, 2, 1, 1]
+
+type Slack = Int where 1 <= it <= 3
 
 data Candidate { shape: Profile, sharers: Size }
 
@@ -53,7 +55,7 @@ fn fits(shape: Profile, target: Target) -> Bool {
 }
 
 // The added slack allows for rounding to whole seconds, which matters at an allowance of 0.
-fn is_near(shape: Profile, target: Target, slack: Int) -> Bool {
+fn is_near(shape: Profile, target: Target, slack: Slack) -> Bool {
   profile.base_range(
     shape,
     target.times,
