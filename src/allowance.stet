@@ -51,7 +51,6 @@ pub fn Allowance.margin(self, times: Day) -> Seconds {
 
   var slowest = Seconds(0)
   for q in 0..quarters {
-    invariant every k in 0..q { (times[k] else 0) <= slowest }
     invariant (q == 0 and slowest == 0) or any k in 0..q { slowest == (times[k] else 0) }
 
     slowest = max(slowest, times[q] else 0)

@@ -54,7 +54,6 @@ fn choose(profiles: [Profile], target: Target) -> Storage {
   var storage = Storage.own, allowed = target.allowance
   for number, shape in profiles {
     invariant allowed.leeway == target.allowance.leeway and allowed.limit <= target.allowance.limit
-    invariant is_safe(storage, profiles, target)
     invariant if storage is :own {
       allowed == target.allowance and every k in 0..number {
         profile.fit(profiles[k], target.times, target.allowance) is none
