@@ -1,0 +1,3 @@
+street,seconds
+Bağdat Caddesi,0
+Rıhtım Caddesi,5
