@@ -1,0 +1,32 @@
+// How much longer a street takes in the rain.
+import ./allowance { Percent }
+import ./day { Day, Seconds, in_order, quarters }
+
+// A time or a margin, raised by the percent, rounded up and held to 65535.
+pub fn raised(time: Seconds, percent: Percent) -> Seconds {
+  claim 100 * (Int(result) - 1) < (100 + percent) * time
+  claim (100 + percent) * time <= 100 * result or result == 65535
+
+  Seconds(min((Int(time) * (100 + Int(percent))).ceil_div(100), 65535))
+}
+
+// Raising a steep fall makes it steeper, until a later entry would leave earlier. So the raised
+// times are corrected, which changes none that a courier couldn't beat by waiting.
+pub fn slowed(dry: Day, percent: Percent) -> Day {
+  claim in_order(result)
+
+  day.corrected(all_raised(dry, percent))
+}
+
+fn all_raised(dry: Day, percent: Percent) -> Day {
+  claim every q in 0..quarters {
+    if dry[q] is some(time) { result[q] == raised(time, percent) } else { result[q] is none }
+  }
+
+  var wet: Day = [none; quarters]
+  for q in 0..quarters {
+    if dry[q] is some(time) { wet[q] = raised(time, percent) }
+  }
+
+  wet
+}
