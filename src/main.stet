@@ -10,6 +10,7 @@ import ./itinerary { Itinerary }
 import ./limits
 import ./packfile { PackedFile, Stored, Unreadable }
 import ./packing
+import ./rain
 import ./timetable { Street }
 
 // Packs each street's daily travel times into shared profiles, and times routes from the result.
@@ -30,12 +31,16 @@ data PackOptions {
 data RouteOptions {
   at: clock.TimeOfDay,  // when to set off
   compare: cli.File?,   // also time the route by this CSV table
-}
+  slower: Percent = 0,  // by what percent every street is slower, as in the rain
+} where slower == 0 or compare is none, "--slower can't be used with --compare"
 
 type StreetNames = List<Text> where it.size > 0
 
 Command is cli.Cli
-RouteOptions is cli.Cli { at as "--at HH:MM[:SS]", compare as "--compare TIMES" }
+
+RouteOptions is cli.Cli {
+  at as "--at HH:MM[:SS]", compare as "--compare TIMES", slower as "--slower P"
+}
 
 PackOptions is cli.Cli {
   out as "-o --out FILE",
@@ -169,7 +174,7 @@ fn run(command: Command) {
       options.profiles,
     )
     :route(packed, streets, options) =>
-      route(packed.path(), streets, options.at.seconds, options.compare?.path())
+      route(packed.path(), streets, options.at.seconds, options.slower, options.compare?.path())
     :unpack(packed) => unpack(packed.path())
     :list(packed) => list(packed.path())
   }
@@ -208,7 +213,7 @@ fn refuse_overlap(source: Path, limits_file: Path?, out: Path) {
   }
 }
 
-fn route(packed: Path, names: [Text], start: Size, original: Path?) {
+fn route(packed: Path, names: [Text], start: Size, slower: Percent, original: Path?) {
   claim if succeeds and original is none {
     last Itinerary.report returned report and print(report) returned _
   }
@@ -218,15 +223,15 @@ fn route(packed: Path, names: [Text], start: Size, original: Path?) {
   }
 
   (streets, leeway) = route_in_packed(packed, names)
-  days = streets.map(street => street.times)
-  margins = streets.map(street => street.margin)
+  days = streets.map(street => rain.slowed(street.times, slower))
+  margins = streets.map(street => rain.raised(street.margin, slower))
   trip = itinerary.plan(names, days, start) catch e { fail never_open(packed, e.name) }
   if original is some(source) {
     originals = route_in_table(source, names)
     report = trip.comparison(originals, leeway, margins) catch e { fail never_open(source, e.name) }
     print(report)
   } else {
-    print(trip.report(margins))
+    print(rain.heading(slower) + trip.report(margins))
   }
 }
 

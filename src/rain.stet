@@ -30,3 +30,8 @@ fn all_raised(dry: Day, percent: Percent) -> Day {
 
   wet
 }
+
+// The line that keeps a slowed route from being taken for a dry one.
+pub fn heading(percent: Percent) -> Text {
+  if percent == 0 { "" } else { "Slowed by {percent}%.\n" }
+}
