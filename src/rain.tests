@@ -1,3 +1,4 @@
+import ./crossing { cross_all }
 import ./samples { Quarter, closed_all_day, flat, flat_but }
 
 test "a time is raised by the percent, rounded up, and held to 65535" {
@@ -39,5 +40,30 @@ test "each slowed time is the best of all waits, and at 0 none changes" (
     }
 
     expect time.map(seconds => Int(seconds)) == if dry[q] is none { none } else { options.min() }
+  }
+}
+
+test "in the rain no route ends earlier, and setting off later doesn't end it earlier either" (
+  usual: Seconds,
+  changes: List<(Quarter, Seconds?)>,
+  around: Quarter,
+  percent: Percent,
+) {
+  // The first street has a jam that clears as fast as a day allows, and the last is about to close.
+  dry: List<Day> = [
+    day.corrected(flat_but(100, [(around, 1000)])),
+    day.corrected(flat_but(usual, changes + [(around, some(usual))])),
+    flat_but(60, [((around + 2) % 96, none)]),
+  ]
+
+  wet = dry.map(times => slowed(times, percent))
+  var previous = cross_all(wet, around * 900)
+  for start in around * 900..=(around + 2) * 900 by 10 {
+    (in_rain, when_dry) = (cross_all(wet, start), cross_all(dry, start))
+    expect every i in 0..3 {
+      max(when_dry[i].leave, previous[i].leave) <= in_rain[i].leave
+    }
+
+    previous = in_rain
   }
 }

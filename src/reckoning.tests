@@ -2,6 +2,7 @@ import random
 import ./allowance { Allowance, Percent }
 import ./samples { Quarter, allowing, flat, flat_but }
 import ./profile
+import ./rain
 
 fn window(early: Size, late: Size) -> Window { Window { early, late } }
 
@@ -86,6 +87,7 @@ test "the table's own trip stays in the windows, and is never surprised without 
   seed: u64,
   tolerance: u8,
   percent: Percent,
+  rain_percent: Percent,
 ) {
   var rng = random.new(seed)
   usual = allowing(tolerance, each(0, percent))
@@ -94,8 +96,10 @@ test "the table's own trip stays in the windows, and is never surprised without 
   })
 
   streets = allowances.map(allowance => wanted_and_stored(allowance, edit rng))
-  (wanted, stored) = (streets.map(pair => pair.0), streets.map(pair => pair.1))
-  margins = List.filled_by(5, i => allowances[i].margin(wanted[i]))
+  slower = each(0, rain_percent)
+  wanted = streets.map(pair => rain.slowed(pair.0, slower))
+  stored = streets.map(pair => rain.slowed(pair.1, slower))
+  margins = List.filled_by(5, i => rain.raised(allowances[i].margin(streets[i].0), slower))
   for start in 0..1800 by 37 {
     reached = windows(stored, start, margins)
     is_warned = first_too_near(stored, reached) is not none

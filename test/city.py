@@ -55,6 +55,14 @@ def allowance(time, percent, limit):
     return limit if limit is not None and limit < larger else larger
 
 
+def raised(time, percent):
+    return None if time is None else min(math.ceil(time * (100 + percent) / 100), 65535)
+
+
+def slowed(city, route, percent):
+    return {name: corrected([raised(time, percent) for time in city[name]]) for name in set(route)}
+
+
 def decode(data, version, percent):
     """Returns each street's times, its profile as `list` shows it, and its margin."""
     assert data[:5] == b"STPK" + bytes([version])
@@ -109,10 +117,14 @@ def enter_and_leave(day, now):
     return now, now + day[this % 96] + change * (now - this * 900) // ((following - this) * 900)
 
 
-def arrival(days, now):
+def leave(days, now):
     for day in days:
         _, now = enter_and_leave(day, now)
-    return moment(now)
+    return now
+
+
+def arrival(days, now):
+    return moment(leave(days, now))
 
 
 def warning(city, margins, route, start):
@@ -161,6 +173,20 @@ def pack(name, streets, percent, limits):
 
 def run(*arguments):
     return subprocess.check_output([os.environ["PROGRAM"], *arguments], encoding="utf-8")
+
+
+def check_slowed(stored, margins, route, start, percent):
+    """Returns whether the route got a warning."""
+    lines = run("route", "city.pack", "--at", clock(start), "--slower", str(percent), *route)
+    lines = lines.splitlines()
+    wet = slowed(stored, route, percent)
+    end = leave([wet[name] for name in route], start)
+    assert lines[0] == f"Slowed by {percent}%."
+    assert lines[2 + len(route)].endswith(f"arriving at {moment(end)}.")
+    assert end >= leave([stored[name] for name in route], start)
+    near = warning(wet, {name: raised(margins[name], percent) for name in route}, route, start)
+    assert lines[3 + len(route):] == near
+    return bool(near)
 
 
 def check(rng, given, percent, limits):
@@ -234,6 +260,22 @@ def check(rng, given, percent, limits):
         assert lines[2 + length:] == near
         warned.add(bool(near))
     assert warned == {True, False}
+
+    # The same in the rain. These draw on their own, so that they don't change the next city.
+    rain, warned = random.Random(2), set()
+    for length in [5] * 40 + [3000]:
+        route, slower = rain.choices(closing, k=length), rain.randint(1, 100)
+        first, second = stored[route[0]], stored[route[1]]
+        quarter = next(q for q in range(96) if second[q] is None and second[q - 1] is not None)
+        drive = raised(first[quarter - 1] or 0, slower)
+        start = (quarter * 900 - drive + rain.randint(-10, 10)) % 86400
+        warned.add(check_slowed(stored, margins, route, start, slower))
+    assert warned == {True, False}
+
+    # A street that needed correcting falls as steeply as it may, so its raised times have to be cut.
+    for name in [name for name, day in given.items() if corrected(day) != day][:20]:
+        jam = max(range(96), key=lambda q: stored[name][q] or 0)
+        check_slowed(stored, margins, [name], jam * 900 + rain.randrange(900), rain.randint(1, 100))
 
 
 rng = random.Random(1)
