@@ -99,22 +99,30 @@ fn nowhere() -> Path { "/dev/null" }
 // There's no other way to write a file, so none can be left half written.
 claim never uses files except [files.read, io.save]
 
-// A trip that's shown is the one that was asked for, and is timed by what the named file stores.
+// A trip that's shown is the one that was asked for, and is timed by what the named file stores,
+// slowed as was asked.
 claim before Itinerary.report(trip, _) { was_asked_for(trip) }
 claim before Itinerary.comparison(trip, _, _, _) { was_asked_for(trip) }
 
-// It's compared with the named table's own rows for its streets.
+// Its heading names that same percent.
+claim before rain.heading(percent) {
+  any cli.read<Command>(_, _, _, _, _) returned :route(_, _, options) { percent == options.slower }
+}
+
+// Only a dry one is compared, and that's with the named table's own rows for its streets.
 claim before Itinerary.comparison(trip, originals, _, _) {
   any cli.read<Command>(_, _, _, _, _) returned :route(_, _, options) {
     any read_table(source) returned streets {
-      options.compare is some(file)
+      options.slower == 0
+        and options.compare is some(file)
         and source == file.path()
         and are_rows(originals, trip.names, streets)
     }
   }
 }
 
-// Its warnings go by the margins, the tolerance and the percent that the file states.
+// Its warnings go by the margins, the tolerance and the percent that the file states. The
+// margins are slowed as the times are.
 claim before Itinerary.report(trip, margins) { were_stated(margins, trip.names) }
 
 claim before Itinerary.comparison(trip, _, leeway, margins) {
@@ -123,8 +131,13 @@ claim before Itinerary.comparison(trip, _, leeway, margins) {
 }
 
 spec fn were_stated(margins: [Seconds], names: [Text]) -> Bool {
-  margins.size == names.size and every io.read(_, _) returned bytes {
-    every i in 0..names.size { packing.street_in(bytes, names[i])?.margin == margins[i] }
+  any cli.read<Command>(_, _, _, _, _) returned :route(_, _, options) {
+    margins.size == names.size and every io.read(_, _) returned bytes {
+      every i in 0..names.size {
+        packing.street_in(bytes, names[i]) is some(stored)
+          and margins[i] == rain.raised(stored.margin, options.slower)
+      }
+    }
   }
 }
 
@@ -138,15 +151,19 @@ spec fn was_asked_for(trip: Itinerary) -> Bool {
   any cli.read<Command>(_, _, _, _, _) returned :route(packed, names, options) {
     trip.names == names
       and trip.start == options.at.seconds
-      and were_read(trip.days, names, packed.path())
+      and were_read(trip.days, names, packed.path(), options.slower)
   }
 }
 
-// Whether these are the file's days for these names. They're in order, whoever wrote the file.
-spec fn were_read(days: [Day], names: [Text], packed: Path) -> Bool {
+// Whether these are the file's days for these names, once slowed. They're in order both before and
+// after, whoever wrote the file.
+spec fn were_read(days: [Day], names: [Text], packed: Path, slower: Percent) -> Bool {
   days.size == names.size and any io.read(path, _) returned bytes {
     path == packed and every i in 0..names.size {
-      packing.street_in(bytes, names[i])?.times == days[i] and in_order(days[i])
+      packing.street_in(bytes, names[i]) is some(stored)
+        and days[i] == rain.slowed(stored.times, slower)
+        and in_order(stored.times)
+        and in_order(days[i])
     }
   }
 }
@@ -215,7 +232,7 @@ fn refuse_overlap(source: Path, limits_file: Path?, out: Path) {
 
 fn route(packed: Path, names: [Text], start: Size, slower: Percent, original: Path?) {
   claim if succeeds and original is none {
-    last Itinerary.report returned report and print(report) returned _
+    last Itinerary.report returned report and print(rain.heading(slower) + report) returned _
   }
 
   claim if succeeds and original is not none {
