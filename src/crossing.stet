@@ -150,14 +150,70 @@ pub proof fn later_never_leaves_earlier(street: Day, early: Int, late: Int) {
     first.leave <= second.leave
   }
 
-  // The early entry is on the line from quarter a to b, and the late one on that from c to d.
-  // Either it's the same line, or the first ends before the second starts.
-  a = next_open(street, early / 900) else return
-  b = next_open(street, a + 1) else return
-  c = next_open(street, late / 900) else return
-  d = next_open(street, c + 1) else return
+  slower_never_leaves_earlier(street, street, early, late)
+}
+
+// Whether the two days have the same closures, and no time of the first is above the second's.
+pub spec fn is_no_slower(quick: Day, slow: Day) -> Bool {
+  every q in 0..quarters {
+    if quick[q] is some(time) { slow[q] is some(other) and time <= other } else { slow[q] is none }
+  }
+}
+
+// A courier who comes no earlier, on a day that's no quicker, doesn't leave first.
+pub proof fn slower_never_leaves_earlier(quick: Day, slow: Day, early: Int, late: Int) {
+  require in_order(quick), is_no_slower(quick, slow), 0 <= early <= late
+  claim if cross(quick, early) is some(first) and cross(slow, late) is some(second) {
+    first.leave <= second.leave
+  }
+
+  // The early entry is on the quick day's line from quarter a to b, and the late one on the slow
+  // day's from c to d. The quick day has a line from c to d too, which lies no higher.
+  a = next_open(quick, early / 900) else return
+  b = next_open(quick, a + 1) else return
+  c = next_open(slow, late / 900) else return
+  d = next_open(slow, c + 1) else return
   into_first = max(early - a * 900, 0)
   into_second = max(late - c * 900, 0)
+  prove if cross(quick, early) is some(first) {
+    first.leave
+      == exact_between(exact_exit(quick, a), exact_exit(quick, b), into_first, (b - a) * 900)
+  }
+
+  prove if cross(slow, late) is some(second) {
+    second.leave
+      == exact_between(exact_exit(slow, c), exact_exit(slow, d), into_second, (d - c) * 900)
+  }
+
+  prove (a == c and b == d) or b <= c
+  lines_rise(quick, a, b, into_first, c, d, into_second)
+  line_is_below(
+    (exact_exit(quick, c), exact_exit(quick, d)),
+    (exact_exit(slow, c), exact_exit(slow, d)),
+    0,
+    into_second,
+    (d - c) * 900,
+  )
+}
+
+// Two points are in order if they're on the same line, or if the first line ends before the second
+// starts.
+proof fn lines_rise(
+  street: Day,
+  a: Int,
+  b: Int,
+  into_first: Int,
+  c: Int,
+  d: Int,
+  into_second: Int,
+) {
+  require in_order(street), 0 <= a < b, 0 <= c < d
+  require is_open(street, a), is_open(street, b), is_open(street, c), is_open(street, d)
+  require 0 <= into_first < (b - a) * 900, 0 <= into_second < (d - c) * 900
+  require (a == c and b == d and into_first <= into_second) or b <= c
+  claim exact_between(exact_exit(street, a), exact_exit(street, b), into_first, (b - a) * 900)
+    <= exact_between(exact_exit(street, c), exact_exit(street, d), into_second, (d - c) * 900)
+
   exits_rise(street, a, b)
   exits_rise(street, c, d)
   if a == c {

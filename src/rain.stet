@@ -1,6 +1,9 @@
 // How much longer a street takes in the rain.
 import ./allowance { Percent }
+import ./crossing { Crossing, cross_all, is_no_slower, is_timing }
 import ./day { Day, Seconds, in_order, quarters, wait_between }
+import ./profile { is_within }
+import ./reckoning { closes_within, first_too_near, was_packed_from, windows }
 
 // A time or a margin, raised by the percent, rounded up and held to 65535.
 pub fn raised(time: Seconds, percent: Percent) -> Seconds {
@@ -47,4 +50,112 @@ pub fn heading(percent: Percent) -> Text {
   claim if percent == 0 { result.is_empty() } else { result == "Slowed by {percent}%.\n" }
 
   if percent == 0 { "" } else { "Slowed by {percent}%.\n" }
+}
+
+spec fn are_slowed(wet: [Day], dry: [Day], percent: Percent) -> Bool {
+  wet.size == dry.size and every i in 0..dry.size { wet[i] == slowed(dry[i], percent) }
+}
+
+// A slowed route never leaves any of its streets earlier than the dry one does.
+pub proof fn never_ends_earlier(wet: [Day], dry: [Day], percent: Percent, start: Size) {
+  require are_slowed(wet, dry, percent), dry.all(street => in_order(street))
+  claim if cross_all(dry, start) returns first and cross_all(wet, start) returns second {
+    every i in 0..dry.size { first[i].leave <= second[i].leave }
+  }
+
+  if cross_all(dry, start) returns first and cross_all(wet, start) returns second {
+    prove every i in 0..dry.size { first[i].leave <= second[i].leave } by {
+      stays_behind(wet, dry, percent, first, second, start, i)
+    }
+  }
+}
+
+// The wet courier reaches each street no earlier, and finds it no quicker.
+proof fn stays_behind(
+  wet: [Day],
+  dry: [Day],
+  percent: Percent,
+  first: [Crossing],
+  second: [Crossing],
+  start: Int,
+  position: Int,
+) {
+  require are_slowed(wet, dry, percent), dry.all(street => in_order(street))
+  require is_timing(first, dry, start), is_timing(second, wet, start), 0 <= position < dry.size
+  decreases position
+  claim first[position].leave <= second[position].leave
+
+  if position > 0 {
+    stays_behind(wet, dry, percent, first, second, start, position - 1)
+  }
+
+  no_time_falls(dry[position], percent)
+  crossing.slower_never_leaves_earlier(
+    dry[position],
+    wet[position],
+    first[position].arrive,
+    second[position].arrive,
+  )
+}
+
+// A cut never goes below the dry time, since waiting couldn't beat that.
+proof fn no_time_falls(dry: Day, percent: Percent) {
+  require in_order(dry)
+  claim is_no_slower(dry, slowed(dry, percent))
+}
+
+// If the corrected table is slowed too, a route by it ends between the two slowed reckonings. With
+// no warning, it never reaches a street on the other side of a closing from the slowed file.
+pub proof fn reckonings_still_hold(
+  stored: [Day],
+  wanted: [Day],
+  margins: [Seconds],
+  percent: Percent,
+  start: Size,
+  at: Size,
+) {
+  require was_packed_from(stored, wanted, margins), at < wanted.size
+
+  spec wet_file = stored.map(times => slowed(times, percent))
+  spec wet_table = wanted.map(times => slowed(times, percent))
+  spec wet_margins = margins.map(margin => raised(margin, percent))
+  claim if windows(wet_file, start, wet_margins) returns reached
+      and cross_all(wet_table, start) returns real {
+    reached[wanted.size].early <= real[wanted.size - 1].leave <= reached[wanted.size].late
+  }
+
+  claim if windows(wet_file, start, wet_margins) returns reached
+      and first_too_near(wet_file, reached) is none
+      and cross_all(wet_file, start) returns told
+      and cross_all(wet_table, start) returns real {
+    not closes_within(wet_table[at], told[at].arrive, real[at].arrive)
+      and not closes_within(wet_table[at], real[at].arrive, told[at].arrive)
+  }
+
+  prove every i in 0..wanted.size { is_within(wet_file[i], wet_table[i], wet_margins[i]) } by {
+    stays_within(stored[i], wanted[i], margins[i], percent)
+  }
+
+  reckoning.table_ends_in_the_window(wet_file, wet_table, start, wet_margins)
+  reckoning.no_warning_means_no_surprise(wet_file, wet_table, start, wet_margins, at)
+}
+
+proof fn stays_within(stored: Day, wanted: Day, margin: Seconds, percent: Percent) {
+  require is_within(stored, wanted, margin)
+  claim is_within(slowed(stored, percent), slowed(wanted, percent), raised(margin, percent))
+
+  prove every q in 0..quarters {
+    if stored[q] is some(kept) and wanted[q] is some(time) {
+      (Int(raised(kept, percent)) - raised(time, percent)).abs() <= raised(margin, percent)
+    }
+  } by {
+    raised_stay_close(stored[q] else 0, wanted[q] else 0, margin, percent)
+  }
+}
+
+// Rounding up two times can't part them by more than rounding up their margin allows for.
+proof fn raised_stay_close(one: Seconds, other: Seconds, margin: Seconds, percent: Percent) {
+  claim if (Int(one) - other).abs() <= margin {
+    (Int(raised(one, percent)) - raised(other, percent)).abs() <= raised(margin, percent)
+  }
 }

@@ -118,7 +118,7 @@ fn first_closing(street: Day, window: Window) -> Int? {
 }
 
 // Whether each street of the file's route is true to that of the corrected table's.
-spec fn was_packed_from(stored: [Day], wanted: [Day], margins: [Seconds]) -> Bool {
+pub spec fn was_packed_from(stored: [Day], wanted: [Day], margins: [Seconds]) -> Bool {
   stored.size == wanted.size and margins.size == wanted.size and every i in 0..wanted.size {
     in_order(wanted[i]) and is_within(stored[i], wanted[i], margins[i])
   }
