@@ -185,7 +185,6 @@ pub proof fn slower_never_leaves_earlier(quick: Day, slow: Day, early: Int, late
       == exact_between(exact_exit(slow, c), exact_exit(slow, d), into_second, (d - c) * 900)
   }
 
-  prove (a == c and b == d) or b <= c
   lines_rise(quick, a, b, into_first, c, d, into_second)
   line_is_below(
     (exact_exit(quick, c), exact_exit(quick, d)),
@@ -216,13 +215,7 @@ proof fn lines_rise(
 
   exits_rise(street, a, b)
   exits_rise(street, c, d)
-  if a == c {
-    line_rises(exact_exit(street, a), exact_exit(street, b), into_first, into_second, (b - a) * 900)
-  } else {
-    exits_rise(street, b, c)
-    line_rises(exact_exit(street, a), exact_exit(street, b), 0, into_first, (b - a) * 900)
-    line_rises(exact_exit(street, c), exact_exit(street, d), 0, into_second, (d - c) * 900)
-  }
+  if a != c { exits_rise(street, b, c) }
 }
 
 // Setting off later never gets a courier out of any street of a route earlier.
@@ -301,22 +294,16 @@ proof fn line_is_below(a: (Int, Int), b: (Int, Int), gap: Int, elapsed: Int, spa
   require a.0 <= b.0 + gap, a.1 <= b.1 + gap, 0 <= elapsed < span
   claim exact_between(a.0, a.1, elapsed, span) <= exact_between(b.0, b.1, elapsed, span) + gap
 
-  // A point on a line is a weighted mean of its ends, and both of a's ends are low enough.
+  // A point on a line is a weighted mean of its ends. The first of a's ends is low enough.
   prove (b.0 + gap - a.0) * (span - elapsed) >= 0
+
+  // So is the second.
   prove (b.1 + gap - a.1) * elapsed >= 0
 }
 
 proof fn exits_rise(street: Day, early: Int, late: Int) {
   require in_order(street), 0 <= early <= late, is_open(street, early), is_open(street, late)
   claim exact_exit(street, early) <= exact_exit(street, late)
-}
-
-proof fn line_rises(first: Int, last: Int, early: Int, late: Int, span: Int) {
-  require 0 <= first <= last, 0 <= early <= late < span
-  claim first
-    <= exact_between(first, last, early, span)
-    <= exact_between(first, last, late, span)
-    <= last
 }
 
 // These two are `exit` and `between` with no limit on the size of their numbers.

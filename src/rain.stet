@@ -89,19 +89,14 @@ proof fn stays_behind(
     stays_behind(wet, dry, percent, first, second, start, position - 1)
   }
 
-  no_time_falls(dry[position], percent)
+  // A cut never goes below the dry time, since waiting couldn't beat that.
+  prove is_no_slower(dry[position], wet[position])
   crossing.slower_never_leaves_earlier(
     dry[position],
     wet[position],
     first[position].arrive,
     second[position].arrive,
   )
-}
-
-// A cut never goes below the dry time, since waiting couldn't beat that.
-proof fn no_time_falls(dry: Day, percent: Percent) {
-  require in_order(dry)
-  claim is_no_slower(dry, slowed(dry, percent))
 }
 
 // If the corrected table is slowed too, a route by it ends between the two slowed reckonings. With
@@ -144,18 +139,10 @@ proof fn stays_within(stored: Day, wanted: Day, margin: Seconds, percent: Percen
   require is_within(stored, wanted, margin)
   claim is_within(slowed(stored, percent), slowed(wanted, percent), raised(margin, percent))
 
+  // Rounding up two times can't part them by more than their margin, once that's rounded up too.
   prove every q in 0..quarters {
     if stored[q] is some(kept) and wanted[q] is some(time) {
       (Int(raised(kept, percent)) - raised(time, percent)).abs() <= raised(margin, percent)
     }
-  } by {
-    raised_stay_close(stored[q] else 0, wanted[q] else 0, margin, percent)
-  }
-}
-
-// Rounding up two times can't part them by more than rounding up their margin allows for.
-proof fn raised_stay_close(one: Seconds, other: Seconds, margin: Seconds, percent: Percent) {
-  claim if (Int(one) - other).abs() <= margin {
-    (Int(raised(one, percent)) - raised(other, percent)).abs() <= raised(margin, percent)
   }
 }
