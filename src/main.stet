@@ -161,8 +161,8 @@ spec fn were_read(days: [Day], names: [Text], packed: Path, slower: Percent) -> 
   days.size == names.size and any io.read(path, _) returned bytes {
     path == packed and every i in 0..names.size {
       packing.street_in(bytes, names[i]) is some(stored)
-        and days[i] == rain.slowed(stored.times, slower)
         and in_order(stored.times)
+        and days[i] == rain.slowed(stored.times, slower)
         and in_order(days[i])
     }
   }

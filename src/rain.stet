@@ -16,8 +16,9 @@ pub fn raised(time: Seconds, percent: Percent) -> Seconds {
 // Raising a steep fall makes it steeper, until a later entry would leave earlier. So the raised
 // times are corrected, which changes none that a courier couldn't beat by waiting.
 pub fn slowed(dry: Day, percent: Percent) -> Day {
+  proved require in_order(dry)
   claim in_order(result)
-  claim if percent == 0 and in_order(dry) { result == dry }
+  claim if percent == 0 { result == dry }
   claim every q in 0..quarters { (result[q] is none) == (dry[q] is none) }
 
   // Each time is the raised one, unless waiting for a later quarter's raised time is quicker.
@@ -33,6 +34,8 @@ pub fn slowed(dry: Day, percent: Percent) -> Day {
     }
   }
 
+  // This spares a dry route the work.
+  if percent == 0 { return dry }
   day.corrected(all_raised(dry, percent))
 }
 
@@ -53,12 +56,13 @@ pub fn heading(percent: Percent) -> Text {
 }
 
 spec fn are_slowed(wet: [Day], dry: [Day], percent: Percent) -> Bool {
-  wet.size == dry.size and every i in 0..dry.size { wet[i] == slowed(dry[i], percent) }
+  wet.size == dry.size
+    and every i in 0..dry.size { in_order(dry[i]) and wet[i] == slowed(dry[i], percent) }
 }
 
 // A slowed route never leaves any of its streets earlier than the dry one does.
 pub proof fn never_ends_earlier(wet: [Day], dry: [Day], percent: Percent, start: Size) {
-  require are_slowed(wet, dry, percent), dry.all(street => in_order(street))
+  require are_slowed(wet, dry, percent)
   claim if cross_all(dry, start) returns first and cross_all(wet, start) returns second {
     every i in 0..dry.size { first[i].leave <= second[i].leave }
   }
@@ -80,7 +84,7 @@ proof fn stays_behind(
   start: Int,
   position: Int,
 ) {
-  require are_slowed(wet, dry, percent), dry.all(street => in_order(street))
+  require are_slowed(wet, dry, percent)
   require is_timing(first, dry, start), is_timing(second, wet, start), 0 <= position < dry.size
   decreases position
   claim first[position].leave <= second[position].leave
@@ -136,7 +140,7 @@ pub proof fn reckonings_still_hold(
 }
 
 proof fn stays_within(stored: Day, wanted: Day, margin: Seconds, percent: Percent) {
-  require is_within(stored, wanted, margin)
+  require in_order(wanted), is_within(stored, wanted, margin)
   claim is_within(slowed(stored, percent), slowed(wanted, percent), raised(margin, percent))
 
   // Rounding up two times can't part them by more than their margin, once that's rounded up too.
