@@ -1,8 +1,5 @@
 # Notes
 
-## Open questions
-1. **Is it right to cut a slowed time that a courier could beat by waiting?** The ticket for `--slower` says to time the route from the raised times, but those can break rule 1. A street that takes 1000s at 08:00 and 100s at 08:15 takes 1200s and 120s at 20%, so entering at 08:00 leaves at 08:20, and entering at 08:15 leaves at 08:17. The reckonings could then miss a closing too. So rule 1 is kept: such a time is cut as `pack` would cut it, here to 1020s, and every other time is as the ticket says. "The corrected table, slowed in the same way" is taken to include that cut. `route` doesn't mention a cut, since the ticket fixes what it prints.
-
 ## Rules that must always hold
 1. Entering a street later never means leaving it earlier: at any second, across midnight and across a closure, in the corrected table, in the packed file, and at any `--slower`.
 2. Every correction is reported before the file is written, and no time is changed that didn't have to be.
@@ -13,7 +10,7 @@
 7. By the corrected table that the file was packed from, a route ends no sooner than the early reckoning and no later than the late one.
 8. With no warning, the file and that table never reach a street on opposite sides of its closing.
 9. A slowed route never ends earlier than the same route without `--slower`.
-10. Rules 7 and 8 also hold between a slowed route and the corrected table, if that's slowed in the same way.
+10. Rules 7 and 8 also hold between a slowed route and the corrected table, if that's slowed in the same way, which includes the cuts.
 
 ## Other rules
 - Every day is the same, so 00:00 follows 23:45.
@@ -27,7 +24,7 @@
 - A route is compared with the table as it was given. If a street on the route needed correcting, the total by the corrected table is shown too.
 - The early and the late reckoning both set off at `--at` and go by the file's times, waiting at closures. On leaving each street, even an exception, the late one adds that street's margin. The early one takes it off, but never to before it entered that street.
 - A street closes at the start of a closed quarter that follows an open one, also across midnight. It's too near to call if it closes after the early reckoning reaches it, and no later than the late one does. `route` then names the first such street, and its earliest such closing, straight after the `Total:` line, and still exits with 0.
-- `--slower P` raises each stored quarter-hour time and each margin by P percent, rounded up and held to 65535. The times are then corrected, which keeps the closures, and the route and both reckonings go by the result. A street's limit doesn't hold its slowed margin down.
+- `--slower P` raises each stored quarter-hour time and each margin by P percent, rounded up and held to 65535. A time that waiting could then beat is cut as `pack` would cut it, which `route` doesn't mention. The route and both reckonings go by the result. A street's limit doesn't hold its slowed margin down.
 - Above 0, `--slower` puts `Slowed by P%.` before a route that's timed, and is refused beside `--compare` before any file is read. `--slower 0` is the same as none, even with `--compare`.
 - Neither a table nor its limits need end with a line break, so a file that was cut off can go unnoticed.
 - Names are matched byte for byte, so case matters, and names that only look alike are different streets. An empty or repeated name, a control character in a name and an empty cell are refused, and the first mistake stops the run.
