@@ -1,5 +1,6 @@
 // These tests run the real main on a simulated machine.
 import crc
+import sim
 import server/scenarios {
   CommandResult, check_all_or_nothing, check_concurrent, read_file, read_file_bytes, run_command,
   start_command, write_file,
@@ -154,6 +155,43 @@ test "two commands at once act as if one ran after the other" (
   second: Concurrent,
 ) with scenarios {
   with_tool(() => check_concurrent(first.arguments, second.arguments))
+}
+
+// Streets that take 60s all day, but for the first one's first cell. They're read in several
+// chunks.
+fn long_table(first_cell: Seconds) -> Text {
+  table_of(List.filled_by(50, i => Street {
+    name: "street {i}",
+    times: if i == 0 { flat_but(60, [(0, first_cell)]) } else { flat(60) },
+  }))
+}
+
+// Runs a command, and calls `change` just before the command's file operation of this number. It
+// also returns whether there was such an operation.
+fn run_interrupted(command: Str, operation: Int, change: concurrent fn()) -> (CommandResult, Bool) {
+  (outcome, changed) =
+    sim.pause_at_file_operation(operation, 1m, () => run_command(command), _ => change())
+  (outcome, changed is not none)
+}
+
+fn changed_error(file: Str) -> CommandResult {
+  error(2, "{file}: this file changed while it was being read")
+}
+
+test "a table that's saved over during a pack gives no time that neither version has"
+    with scenarios {
+  operation = each(1..=20)
+  with_tool(() => {
+    write_file("t.csv", long_table(60))
+    (outcome, _) =
+      run_interrupted("pack t.csv -o t.pack", operation, () => write_file("t.csv", long_table(600)))
+    if outcome.exit_code == 0 {
+      stored = run_command("unpack t.pack").stdout
+      expect stored.lines().count(line => line.ends_with(",60".repeat(95))) == 50
+    } else {
+      expect outcome == changed_error("t.csv") and read_file_bytes("t.pack") is none
+    }
+  })
 }
 
 // The same machine, once city.csv has been packed as city.pack.
