@@ -1,9 +1,10 @@
 // These tests run the real main on a simulated machine.
 import crc
+import file_details
 import sim
 import server/scenarios {
-  CommandResult, check_all_or_nothing, check_concurrent, read_file, read_file_bytes, run_command,
-  start_command, write_file,
+  CommandResult, check_all_or_nothing, check_concurrent, read_file, read_file_bytes, main_host,
+  remove_file, run_command, start_command, write_file,
 }
 import ./samples { closed_all_day, flat, flat_but }
 
@@ -191,6 +192,118 @@ test "a table that's saved over during a pack gives no time that neither version
     } else {
       expect outcome == changed_error("t.csv") and read_file_bytes("t.pack") is none
     }
+  })
+}
+
+// Each way for a command to read a CSV file.
+table Input | file: Str    | command: Str {
+  times     | "t.csv"      | "pack t.csv -o out.pack --limits limits.csv --profiles 0"
+  limits    | "limits.csv" | "pack t.csv -o out.pack --limits limits.csv --profiles 0"
+  compared  | "t.csv"      | "route t.pack --at 00:00 --compare t.csv first last"
+}
+
+// A version of the file, with these numbers in its first and last rows. Blank lines keep those rows
+// in different chunks.
+fn Input.text(self, first: Str, last: Str) -> Text {
+  (header, other_cells) = match self {
+    :limits => ("street,seconds\n", "")
+    else => (timetable.header_line(), ",60".repeat(95))
+  }
+
+  "{header}first,{first}{other_cells}\n{"\n".repeat(5000)}last,{last}{other_cells}\n"
+}
+
+type Edit = same_size | longer | shorter | longer_at_same_time | mended | spoiled | emptied
+
+// What the file holds before and after.
+fn Edit.versions(self, input: Input) -> (Text, Text) {
+  match self {
+    :same_size => (input.text("1", "2"), input.text("3", "4"))
+    :longer | :longer_at_same_time => (input.text("1", "2"), input.text("300", "4"))
+    :shorter => (input.text("100", "2"), input.text("3", "4"))
+    :mended => (input.text("x", "2"), input.text("3", "4"))
+    :spoiled => (input.text("1", "2"), input.text("3", "x"))
+    :emptied => (input.text("1", "2"), "")
+  }
+}
+
+fn Edit.save_over(self, input: Input) {
+  main_host().run_function(() => {
+    path: Path = "./{input.file}"
+    was = io.open(path).stat() catch e { panic("{e}") }
+    write_file(input.file, @versions(input).1)
+    if self == :longer_at_same_time {
+      file_details.set_times(path, was.modified, was.modified) catch e { panic("{e}") }
+    }
+  })
+}
+
+// All that a user gets from a command: what it prints, and the file that it saves.
+data Effects { outcome: CommandResult, saved: List<u8>? }
+
+fn take_effects(outcome: CommandResult) -> Effects {
+  saved = read_file_bytes("out.pack")
+  if saved is not none { remove_file("out.pack") }
+  Effects { outcome, saved }
+}
+
+// Makes the change before each of the command's file operations in turn. It says which version the
+// command went by each time, leaving out repeats.
+fn versions_used(input: Input, edit_made: Edit, change: concurrent fn()) -> List<Text> {
+  write_file("t.csv", Input.times.text("1", "2"))
+  write_file("limits.csv", Input.limits.text("1", "2"))
+  expect run_command("pack t.csv -o t.pack").exit_code == 0
+
+  (before, after) = edit_made.versions(input)
+  [by_old, by_new] = [before, after].map(text => {
+    write_file(input.file, text)
+    take_effects(run_command(input.command))
+  }) else panic("there are two")
+
+  refused = Effects { outcome: changed_error(input.file), saved: none }
+
+  var used = List<Text>(), operation = 1
+  loop {
+    write_file(input.file, before)
+    (outcome, was_changed) = run_interrupted(input.command, operation, change)
+    effects = take_effects(outcome)
+    used.push(
+      if effects == by_old {
+        "old"
+      } else if effects == by_new {
+        "new"
+      } else if effects == refused {
+        "refused"
+      } else {
+        "neither: {outcome.stderr}"
+      }
+    )
+
+    if not was_changed { break }
+    operation += 1
+  }
+
+  used.dedup()
+  used
+}
+
+test "whenever a file is saved over, a command goes by one whole version of it, or refuses"
+    with scenarios {
+  (input, edit_made) = (each(Input.all), each(Edit.all))
+  with_tool(() => {
+    expect versions_used(input, edit_made, () => edit_made.save_over(input))
+      == ["new", "refused", "old"]
+  })
+}
+
+test "a file that's replaced by a rename is never refused" with scenarios {
+  input = each(Input.all)
+  with_tool(() => {
+    used = versions_used(input, :longer, () => main_host().run_function(() => {
+      io.save("./{input.file}", Edit.longer.versions(input).1) catch e { panic("{e}") }
+    }))
+
+    expect used == ["new", "old"]
   })
 }
 
