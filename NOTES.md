@@ -5,7 +5,7 @@
 2. Every correction is reported before the file is written, and no time is changed that didn't have to be.
 3. Every stored time is within its allowance of the corrected table, so no street is ever off by more than its limit.
 4. A street is closed in the file exactly when it's closed in the table.
-5. Every street of the table is in the file, under its own name.
+5. A packed file holds every street of one version of the table, under its own name and within the limits that were given, or else nothing is saved.
 6. A damaged file is refused, and a pack that fails never leaves half a file.
 7. By the corrected table that the file was packed from, a route ends no sooner than the early reckoning and no later than the late one.
 8. With no warning, the file and that table never reach a street on opposite sides of its closing.
@@ -26,6 +26,7 @@
 - A street closes at the start of a closed quarter that follows an open one, also across midnight. It's too near to call if it closes after the early reckoning reaches it, and no later than the late one does. `route` then names the first such street, and its earliest such closing, straight after the `Total:` line, and still exits with 0.
 - `--slower P` raises each stored quarter-hour time and each margin by P percent, rounded up and held to 65535. A time that waiting could then beat is cut as `pack` would cut it, which `route` doesn't mention. The route and both reckonings go by the result. A street's limit doesn't hold its slowed margin down.
 - Above 0, `--slower` puts `Slowed by P%.` before a route that's timed, and is refused beside `--compare` before any file is read. `--slower 0` is the same as none, even with `--compare`.
+- If the table, the limits or a compared table has another size or modification time once it's been read, the command exits with 2, names that file, and prints and saves nothing. That comes before any mistake in its lines. A pipe, a rename over the file and a change after it's been read don't count.
 - Neither a table nor its limits need end with a line break, so a file that was cut off can go unnoticed.
 - Names are matched byte for byte, so case matters, and names that only look alike are different streets. An empty or repeated name, a control character in a name and an empty cell are refused, and the first mistake stops the run.
 - The control characters are U+0000 to U+001F, U+007F to U+009F, the separators U+2028 and U+2029, the direction controls U+202A to U+202E and U+2066 to U+2069, and U+10FE80 to U+10FEFF, which a command line can't pass. The plain marks U+200E, U+200F and U+061C are allowed.

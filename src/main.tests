@@ -176,7 +176,7 @@ fn run_interrupted(command: Str, operation: Int, change: concurrent fn()) -> (Co
 }
 
 fn changed_error(file: Str) -> CommandResult {
-  error(2, "{file}: this file changed while it was being read")
+  error(2, "\"{file}\": it has changed since it was read")
 }
 
 test "a table that's saved over during a pack gives no time that neither version has"
