@@ -693,6 +693,26 @@ test "with limits that won't do, nothing is saved and there's no report" with sc
   })
 }
 
+test "an option that's given twice is named, before any file is read" with scenarios {
+  // None of these files exists.
+  (command, first, second, name) = each(
+    ("pack x -o u.pack --percent 10", "--limits a.csv", "--limits b.csv", "--limits"),
+    ("pack x -o u.pack", "--limits a.csv", "--limits=a.csv", "--limits"),
+    ("pack x -o u.pack", "-t 5", "--tolerance 5", "--tolerance"),
+    ("pack x -o u.pack", "--tolerance 5", "-t0", "--tolerance"),
+    ("pack x -o u.pack", "--percent 0", "--percent 0", "--percent"),
+    ("pack x -o u.pack", "--profiles 1", "--profiles 2", "--profiles"),
+    ("pack x", "-o u.pack", "--out v.pack", "--out"),
+    ("route x Moda", "--at 08:00", "--at 08:00", "--at"),
+    ("route x Moda --at 08:00", "--compare a.csv", "--compare b.csv", "--compare"),
+    ("route x Moda --at 08:00", "--slower 20", "--slower 0", "--slower"),
+  )
+  with_tool(() => {
+    expect run_command("{command} {first} {second}")
+      == error(2, "{name} was given twice (see --help)")
+  })
+}
+
 // The same machine, once some streets to slow have been packed as t.pack, in version 2.
 fn with_rainy_streets(scene: fn()) {
   with_tool(() => {
@@ -855,6 +875,36 @@ test "as a jam clears in the rain, setting off later still doesn't end earlier" 
   with_packed_city(() => {
     expect run_command("route city.pack --at {at} --slower 20 Bahariye").stdout
       .ends_with("Total: {total}, arriving at 17:46:12.\n")
+  })
+}
+
+test "a slowed route may name a street twice, and doesn't mention a cut" with scenarios {
+  with_tool(() => {
+    write_file("t.csv", table_of([
+      Street { name: "Köprü", times: flat_but(100, [(32, 1000)]) },
+      Street { name: "Moda", times: flat(60) },
+    ]))
+    summary = """
+      No times needed correcting.
+      Packed 2 streets into 317 bytes.
+        shared profiles:       0
+        streets that share:    0
+        exceptions:            2
+        largest error:         0s
+
+      """
+    expect run_command("pack t.csv -o t.pack --profiles 0") == CommandResult { stdout: summary }
+    stdout = """
+      Slowed by 20%.
+      street  wait  enter      drive  leave
+      Köprü      -  08:00:00  17m00s  08:17:00
+      Moda       -  08:17:00   1m12s  08:18:12
+      Moda       -  08:18:12   1m12s  08:19:24
+      Total: 19m24s, arriving at 08:19:24.
+
+      """
+    expect run_command("route t.pack --at 08:00 --slower 20 Köprü Moda Moda")
+      == CommandResult { stdout }
   })
 }
 
