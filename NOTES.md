@@ -13,6 +13,7 @@
 10. Rules 7 and 8 also hold between a slowed route and the corrected table, if that's slowed in the same way, which includes the cuts.
 
 ## Other rules
+- An option that's given twice is refused with 2 before any file is read, even with the same value or by its other name. A route may name a street twice.
 - Every day is the same, so 00:00 follows 23:45.
 - Correction is downward: a time that a courier could beat by waiting is cut to the wait plus the later time.
 - A time's allowance is the larger of `--tolerance` and `--percent` of the corrected time, rounded down, or the street's limit if that's lower. It doesn't bound a route's total, since errors add up.

@@ -169,7 +169,7 @@ spec fn were_read(days: [Day], names: [Text], packed: Path, slower: Percent) -> 
 }
 
 fn main() -> u8 {
-  command = cli.read<Command>("streetpack") catch e { return cli.report(e) }
+  command = cli.read<Command>("streetpack", reject_repeats: true) catch e { return cli.report(e) }
   run(command) catch failure {
     return match failure {
       :refused(message) => report_error(1, message)
