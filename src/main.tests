@@ -1,5 +1,6 @@
 // These tests run the real main on a simulated machine.
 import crc
+import csv
 import file_details
 import sim
 import server/scenarios {
@@ -213,6 +214,12 @@ fn Input.text(self, first: Str, last: Str) -> Text {
   "{header}first,{first}{other_cells}\n{"\n".repeat(5000)}last,{last}{other_cells}\n"
 }
 
+fn write_sound_inputs() {
+  write_file("t.csv", Input.times.text("1", "2"))
+  write_file("limits.csv", Input.limits.text("1", "2"))
+  expect run_command("pack t.csv -o t.pack").exit_code == 0
+}
+
 type Edit = same_size | longer | shorter | longer_at_same_time | mended | spoiled | emptied
 
 // What the file holds before and after.
@@ -250,10 +257,7 @@ fn take_effects(outcome: CommandResult) -> Effects {
 // Makes the change before each of the command's file operations in turn. It says which version the
 // command went by each time, leaving out repeats.
 fn versions_used(input: Input, edit_made: Edit, change: concurrent fn()) -> List<Text> {
-  write_file("t.csv", Input.times.text("1", "2"))
-  write_file("limits.csv", Input.limits.text("1", "2"))
-  expect run_command("pack t.csv -o t.pack").exit_code == 0
-
+  write_sound_inputs()
   (before, after) = edit_made.versions(input)
   [by_old, by_new] = [before, after].map(text => {
     write_file(input.file, text)
@@ -1044,6 +1048,31 @@ test "a line that isn't a new street is refused, and never passed over" with sce
     // The blank line holds no street, but it's counted.
     write_file("bad.csv", timetable.header_line() + row + "\n" + line)
     expect run_command("pack bad.csv -o bad.pack") == error(1, "bad.csv: line 4: {problem}")
+  })
+}
+
+test "a line that isn't valid CSV is refused, wherever it is in the table or the limits"
+    with scenarios {
+  (name, kind) = each(
+    (concat([`Ali "Bey" Sokak`]), csv.ErrorKind.bare_quote),
+    (concat([`"Ali" Bey`]), csv.ErrorKind.text_after_quote),
+    (concat([`"Ali Bey`]), csv.ErrorKind.unclosed_quote),
+    (concat(["Ali\rBey"]), csv.ErrorKind.bare_cr),
+    (concat(["Ali ", [0xfe]]), csv.ErrorKind.invalid_utf8),
+  )
+  (input, position) = (each(Input.all), each(1..=3))
+  with_tool(() => {
+    write_sound_inputs()
+    var lines =
+      input.text("1", "2").lines().filter(line => not line.is_empty()).map(line => concat([line]))
+    lines.insert(position, concat([
+      name,
+      lines[1].strip_prefix("first") else panic("it's that row"),
+    ]))
+    write_file(input.file, lines.join("\n"))
+    expect run_command(input.command)
+      == error(1, "{input.file}: line {position + 1}: {kind.message()}")
+    expect read_file_bytes("out.pack") is none
   })
 }
 
