@@ -48,6 +48,9 @@ pub fn Reader.new(streets: [Street]) -> Reader {
 pub fn Reader.add_line(edit self, text: [u8]) {
   claim csv.LineReader.add_line(line: text) called
 
+  // A line that isn't valid CSV is refused, so no limit can be lost in one.
+  claim if csv.LineReader.add_line returned :invalid(_) { fails }
+
   // Each row after the header gives its limit to a known street that had none, or else is refused.
   claim if succeeds {
     if old @has_header and csv.LineReader.add_line returned :row {
@@ -86,6 +89,11 @@ pub fn Reader.add_line(edit self, text: [u8]) {
 
 pub fn Reader.finish(take self) -> Map<Text, Seconds> {
   claim if succeeds { result == old @limits }
+
+  // A quote that's never closed is refused, since it takes in every row after it.
+  claim if succeeds {
+    csv.LineReader.end called and not csv.LineReader.end returned :invalid(_)
+  }
 
   if @rows.end() is :invalid(kind) { fail Mistake { line: @rows.line, problem: :not_csv(kind) } }
   if not @has_header { fail Mistake { line: 1, problem: :bad_header } }
