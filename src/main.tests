@@ -80,6 +80,14 @@ test "a percent is a whole number from 0 to 100" with scenarios {
   })
 }
 
+test "the message for a percent that's out of range gives the right range" with scenarios {
+  (command, option) = each(("pack x -o a", "--percent"), ("route x --at 08:00 Moda", "--slower"))
+  with_tool(() => {
+    expect run_command("{command} {option} {each("-1", "101", "300")}")
+      == error(2, "{option} must be from 0 to 100 (see --help)")
+  })
+}
+
 test "with no percent, pack writes the bytes that it did before there was a version 2"
     with scenarios {
   with_tool(() => {
