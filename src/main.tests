@@ -88,6 +88,29 @@ test "the message for a percent that's out of range gives the right range" with 
   })
 }
 
+// The options that take a number from 0 up to some limit.
+table Bounded | command: Str                      | option: Str   | highest: Int {
+  tolerance   | "pack village.csv -o a"           | "--tolerance" | 65535
+  percent     | "pack village.csv -o a"           | "--percent"   | 100
+  slower      | "route city.pack --at 08:00 Moda" | "--slower"    | 100
+}
+
+test "a number is accepted, or else is told the range that would be" (bounded: Bounded, drawn: Int)
+    with scenarios {
+  with_packed_city(() => {
+    for number in [drawn, 0, bounded.highest, bounded.highest + 1] {
+      outcome = run_command("{bounded.command} {bounded.option} {number}")
+      if 0 <= number <= bounded.highest {
+        expect outcome.exit_code == 0
+      } else {
+        expect outcome.exit_code == 2 and outcome.stdout == ""
+        expect outcome.stderr.starts_with("streetpack: {bounded.option} must be ")
+        expect outcome.stderr.ends_with(" 0 to {bounded.highest} (see --help)\n")
+      }
+    }
+  })
+}
+
 test "with no percent, pack writes the bytes that it did before there was a version 2"
     with scenarios {
   with_tool(() => {
