@@ -1,7 +1,8 @@
 // How far a stored time may be from the corrected table.
 import ./day { Day, Seconds, quarters }
 
-pub type Percent = u8 where it <= 100
+// As a u8, an option that's out of range would be told that type's range.
+pub type Percent = Int where 0 <= it <= 100
 
 // What every street of a file is allowed, unless it has a lower limit. The percent's range is
 // checked where it's read, since a `where` here would make parallel.map store its targets twice.

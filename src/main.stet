@@ -53,7 +53,7 @@ PackOptions is cli.Cli {
 fn PackOptions.leeway(self) -> Leeway {
   claim result.tolerance == @tolerance and result.percent == @percent
 
-  Leeway { tolerance: @tolerance, percent: @percent }
+  Leeway { tolerance: @tolerance, percent: u8(@percent) }
 }
 
 // Each case holds the message for the user.

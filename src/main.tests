@@ -84,7 +84,7 @@ test "the message for a percent that's out of range gives the right range" with 
   (command, option) = each(("pack x -o a", "--percent"), ("route x --at 08:00 Moda", "--slower"))
   with_tool(() => {
     expect run_command("{command} {option} {each("-1", "101", "300")}")
-      == error(2, "{option} must be from 0 to 100 (see --help)")
+      == error(2, "{option} must be 0 to 100 (see --help)")
   })
 }
 

@@ -101,7 +101,7 @@ test "any table packs, and keeps its closures, order and allowances" (
 ) {
   streets = sketched(sketches)
   terms = each(plain(tolerance), Terms {
-    leeway: Leeway { tolerance, percent },
+    leeway: Leeway { tolerance, percent: u8(percent) },
     limits: limits_of(sketches),
   })
 

@@ -10,7 +10,7 @@ pub fn raised(time: Seconds, percent: Percent) -> Seconds {
   claim 100 * (Int(result) - 1) < (100 + percent) * time
   claim (100 + percent) * time <= 100 * result or result == 65535
 
-  Seconds(min((Int(time) * (100 + Int(percent))).ceil_div(100), 65535))
+  Seconds(min((Int(time) * (100 + percent)).ceil_div(100), 65535))
 }
 
 // Raising a steep fall makes it steeper, until a later entry would leave earlier. So the raised

@@ -29,7 +29,7 @@ pub fn rush_hour(usual: Int, peak: Quarter, noise: Int, edit rng: random.Rng) ->
 }
 
 pub fn allowing(tolerance: Seconds, percent: Percent = 0, limit: Seconds = no_limit) -> Allowance {
-  Allowance { leeway: Leeway { tolerance, percent }, limit }
+  Allowance { leeway: Leeway { tolerance, percent: u8(percent) }, limit }
 }
 
 // These days, all held to one tolerance.
