@@ -79,6 +79,15 @@ expect_text out 'shared profiles:       255'
 expect_exit 0 "$PROGRAM" pack twins.csv -o twins.pack --profiles 1000
 expect_text out 'shared profiles:       300'
 
+# A descriptor can't be replaced in one step, so a full disk would leave half a file there.
+for descriptor in /dev/fd/3 //dev/fd/3; do
+  cp times.pack old.pack
+  (trap '' XFSZ; ulimit -f 2; expect_exit 2 "$PROGRAM" pack twins.csv -o "$descriptor" 3<> old.pack)
+  expect_text err --out
+  [ ! -s out ]
+  cmp times.pack old.pack
+done
+
 expect_exit 2 "$PROGRAM" pack missing -o times.pack
 expect_text err 'no such file or folder'
 
