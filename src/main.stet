@@ -1,11 +1,13 @@
 // The command itself: its arguments, files, output and exit codes.
 import cli
+import file_details
 import io
 import system
 import ./allowance { Leeway, Percent, Terms }
 import ./clock
 import ./corrections
 import ./day { Day, Seconds, in_order }
+import ./devices
 import ./itinerary { Itinerary }
 import ./limits
 import ./packfile { PackedFile, Stored, Unreadable }
@@ -90,6 +92,11 @@ claim before io.save(path, _, _) {
     and (every read_limits(source, _) returned _ { io.is_same_file(source, path) returned false })
     and (io.is_same_file(standard_output(), path) returned false
       or io.is_same_file(nowhere(), path) returned true)
+}
+
+// Nor does it land on a device, which would be written directly and not replaced in one step.
+claim before io.save(path, _, _) {
+  is_device(path) returned false and not devices.is_unsafe(path.display())
 }
 
 fn standard_output() -> Path { "/dev/stdout" }
@@ -206,6 +213,7 @@ fn pack(source: Path, out: Path, leeway: Leeway, limits_file: Path?, max_profile
   claim before io.save(_, bytes, _) { last packing.pack returned packed and bytes == packed.bytes }
   claim if succeeds { io.save returned _ }
 
+  refuse_unsafe(out) catch io.Error(e) { fail Failure.cannot_start("--out {e}") }
   refuse_overlap(source, limits_file, out) catch io.Error(e) { fail Failure.cannot_start("{e}") }
   streets = read_table(source)
   terms = Terms {
@@ -224,9 +232,31 @@ fn refuse_overlap(source: Path, limits_file: Path?, out: Path) {
   if limits_file is some(path) and io.is_same_file(path, out) {
     fail Failure.cannot_start("--out would overwrite the limits")
   }
+}
 
+fn refuse_unsafe(out: Path) {
   if io.is_same_file(standard_output(), out) and not io.is_same_file(nowhere(), out) {
     fail Failure.cannot_start("--out is where the report is printed")
+  }
+
+  if is_device(out) {
+    fail Failure.cannot_start("--out can't be in /dev or /sys, except /dev/null or under /dev/shm")
+  }
+}
+
+fn is_device(out: Path) -> Bool {
+  // A descriptor leads on to its file, so only its spelling shows that it's in /dev.
+  if devices.is_unsafe(out.display()) { return true }
+  {
+    target = file_details.resolve_link(out)
+    devices.is_unsafe(target.display())
+      or (io.is_within(target, "/dev")
+        and not io.is_within(target, "/dev/shm")
+        and not io.is_same_file(nowhere(), target))
+  } catch e {
+    // Any other way to a descriptor is denied. A path that leads nowhere is left for the save.
+    if io.stat(out) is not none { fail e }
+    false
   }
 }
 

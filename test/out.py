@@ -33,27 +33,31 @@ def link_to(target):
 
 
 def spellings(path):
-    """Ways to name an absolute path, each with a working folder."""
+    """Ways to name an absolute path. Each has a working folder, and says if it hides the top one."""
     parent, name = os.path.split(path)
     top = path.split("/")[1]
     for out in [
         path, "/" + path, "/." + path, path.replace("/", "//"), f"{parent}/./{name}",
-        f"/{top}/..{path}", f"/dev/..{path}", os.path.relpath(path),
-        link_to(path), link_to(link_to(path)), link_to(f"/{top}") + path[1 + len(top):],
+        f"/{top}/..{path}", f"/dev/..{path}", link_to(path), link_to(link_to(path)),
     ]:
-        yield out, HERE
-    yield path[1:], "/"
+        yield out, HERE, False
+    yield os.path.relpath(path), HERE, True
+    yield path[1:], "/", True
+    yield link_to(f"/{top}") + path[1 + len(top):], HERE, True
 
 
 def check(path, holder, is_refused):
     """`holder` is the file that `path` leads to."""
-    for out, cwd in spellings(path):
+    for out, cwd, hides_top in spellings(path):
         for is_full in [True, False]:
             holder.write_bytes(OLD)
             run = pack(out, cwd, is_full)
             seen = (out, cwd, is_full, run.returncode, run.stderr)
             assert holder.read_bytes() == (new if run.returncode == 0 else OLD), ("damaged", seen)
-            if is_refused:
+            if path == through_folder and hides_top:
+                # Neither this name nor its file is in /dev, so it's the save that refuses it.
+                assert run.returncode == 3 and b"access is denied" in run.stderr, seen
+            elif is_refused:
                 assert run.returncode == 2 and b"--out" in run.stderr and not run.stdout, seen
             else:
                 assert run.returncode == (3 if is_full else 0), seen
@@ -64,10 +68,11 @@ pathlib.Path("times.csv").write_text(f"street,{','.join(quarters)}\nModa{',600' 
 old_pack = pathlib.Path("old.pack")
 old_pack.write_bytes(OLD)
 folder = os.open(".", os.O_RDONLY)
+through_folder = f"/dev/fd/{folder}/old.pack"
 assert pack("new.pack").returncode == 0
 new = pathlib.Path("new.pack").read_bytes()
 
-for path in ["/dev/fd/0", "/dev/stdin", f"/dev/fd/{folder}/old.pack", "/dev/stderr", "/dev/full"]:
+for path in ["/dev/fd/0", "/dev/stdin", through_folder, "/dev/stderr", "/dev/full"]:
     check(path, old_pack, is_refused=True)
 
 check(f"{HERE}/old.pack", old_pack, is_refused=False)
@@ -80,10 +85,16 @@ with tempfile.TemporaryDirectory(dir="/dev/shm") as memory:
     os.symlink("/dev/fd/0", f"{memory}/to-descriptor")
     check(f"{memory}/to-descriptor", old_pack, is_refused=True)
 
-# These have no room, so that a mistake can't leave a file in /dev.
-for out, cwd in [*spellings("/dev/new.pack"), ("/dev/shm/../new.pack", HERE), ("/dev", HERE)]:
-    run = pack(out, cwd, is_full=True)
-    assert run.returncode == 2 and b"--out" in run.stderr and not run.stdout, (out, run)
+# Run as root, a pack that wasn't refused could make this file.
+stray = pathlib.Path(f"/dev/streetpack-test-{os.getpid()}")
+try:
+    for path in [str(stray), f"/dev/shm/../{stray.name}", "/dev"]:
+        for out, cwd, _ in spellings(path):
+            run = pack(out, cwd)
+            assert run.returncode == 2 and b"--out" in run.stderr and not run.stdout, (out, run)
+finally:
+    if stray.exists():
+        stray.unlink()
 
 for out in ["/dev/null", "//dev/./null", link_to("/dev/null")]:
     assert pack(out).returncode == 0, out
