@@ -36,5 +36,5 @@
 - The search needn't find rare shapes. Their streets stay exceptions, so the file is larger but no less exact.
 - The same table, limits and options give the same file, whatever the order of the rows in either.
 - `pack` refuses an `--out` that is its own table or limits, or that is where it prints its report, unless that's /dev/null. If only the closing summary can't be printed, it exits with 3 though the file was saved.
-- `pack` also refuses, with 2 and before reading the table, an `--out` that's in /dev or leads there, except /dev/null and files under /dev/shm. /dev/stderr and /dev/fd/N are refused whatever they're open on, even /dev/null. So is a path in /sys, which would be written directly too, and a link to an existing file that a save may not follow, such as /proc/self/fd/3. Any other `--out` that can't be saved exits with 3, and is left as it was.
+- `pack` also refuses, with 2 and before reading the table, an `--out` that's in /dev or leads there, except /dev/null and files under /dev/shm. /dev/stderr and /dev/fd/N are refused whatever they're open on, even /dev/null. So is a path in /sys, which would be written directly too, and a link to an existing file that a save may not follow, such as /proc/self/fd/3. An `--out` that can't be looked up, such as a loop of links, exits with 2 too. Any other that can't be saved exits with 3, and is left as it was.
 - `--compare` says so if a street on the route shows that the file came from another table, and still exits with 0. A street shows that if it differs in a closure, or if a time is off by more than its margin, or by more than the file's tolerance and percent allow for this table's corrected time. But if that table lacks one of the streets, or has it closed all day, the route is refused.

@@ -33,7 +33,7 @@ def link_to(target):
 
 
 def spellings(path):
-    """Ways to name an absolute path. Each has a working folder, and says if it hides the top one."""
+    """Ways to name an absolute path. Each has a working folder, and says if it hides the top."""
     parent, name = os.path.split(path)
     top = path.split("/")[1]
     for out in [

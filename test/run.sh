@@ -44,7 +44,8 @@ mkfifo fifo
 { head -n 1 times.csv; sleep 0.2; tail -n 1 times.csv; } > fifo &
 expect_exit 0 "$PROGRAM" pack fifo -o piped.pack
 cmp times.pack piped.pack
-cat limits.csv | expect_exit 0 "$PROGRAM" pack times.csv -o piped.pack --percent 10 --limits /dev/stdin
+cat limits.csv |
+  expect_exit 0 "$PROGRAM" pack times.csv -o piped.pack --percent 10 --limits /dev/stdin
 cmp limited.pack piped.pack
 
 # The report and the packed file can't go to one place, where one would replace or spoil the other.
