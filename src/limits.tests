@@ -4,9 +4,10 @@ const header = "street,seconds\n"
 
 fn read_limits(text: Str) -> Map<Text, Seconds> {
   names: List<Text> = ["Köprü", "Tünel", `Dar, "3"`, "street"]
-  var reader = Reader.new(names.map(name => Street { name, times: flat(60) }))
+  var reader =
+    street_csv.new_reader(LimitsLayout(names.map(name => Street { name, times: flat(60) })))
   for line in text.lines() { reader.add_line(line) }
-  reader.finish()
+  by_name(reader.finish())
 }
 
 fn mistake_in(text: Str) -> Text {

@@ -9,11 +9,12 @@ import ./corrections
 import ./day { Day, Seconds, in_order }
 import ./devices
 import ./itinerary { Itinerary }
-import ./limits
+import ./limits { Limit, LimitsLayout }
 import ./packfile { PackedFile, Stored, Unreadable }
 import ./packing
 import ./rain
-import ./timetable { Street }
+import ./street_csv { Layout, Reader }
+import ./timetable { Street, TableLayout }
 
 // Packs each street's daily travel times into shared profiles, and times routes from the result.
 type Command =
@@ -65,7 +66,7 @@ type Failure = refused(Text) | cannot_start(Text) | write_failed(Text)
 // the terms that were asked for, and that same table's corrections have all been printed.
 claim before io.save(path, bytes, _) {
   any cli.read<Command>(_, _, _, _, _) returned :pack(times, options) {
-    path == options.out.path() and any read_table(source) returned streets {
+    path == options.out.path() and any read_csv<Street, TableLayout>(source, _) returned streets {
       source == times.path()
         and stores_as_asked(bytes, streets, options)
         and any io.write_stdout(text) returned _ { text == corrections.full_report(streets) }
@@ -75,10 +76,14 @@ claim before io.save(path, bytes, _) {
 
 spec fn stores_as_asked(bytes: [u8], streets: [Street], options: PackOptions) -> Bool {
   if options.limits is some(file) {
-    any read_limits(source, known) returned by_name {
+    any read_csv<Limit, LimitsLayout>(source, layout) returned rows {
       source == file.path()
-        and known == streets
-        and packing.stores(bytes, streets, Terms { leeway: options.leeway(), limits: by_name })
+        and layout == LimitsLayout(streets)
+        and street_csv.names_differ<LimitsLayout>(rows)
+        and packing.stores(bytes, streets, Terms {
+          leeway: options.leeway(),
+          limits: limits.by_name(rows),
+        })
     }
   } else {
     packing.stores(bytes, streets, Terms { leeway: options.leeway() })
@@ -88,8 +93,12 @@ spec fn stores_as_asked(bytes: [u8], streets: [Street], options: PackOptions) ->
 // A save never lands on the table or the limits that were read, or on the report, unless that's
 // being thrown away.
 claim before io.save(path, _, _) {
-  (every read_table(source) returned _ { io.is_same_file(source, path) returned false })
-    and (every read_limits(source, _) returned _ { io.is_same_file(source, path) returned false })
+  (every read_csv<Street, TableLayout>(source, _) returned _ {
+    io.is_same_file(source, path) returned false
+  })
+    and (every read_csv<Limit, LimitsLayout>(source, _) returned _ {
+      io.is_same_file(source, path) returned false
+    })
     and (io.is_same_file(standard_output(), path) returned false
       or io.is_same_file(nowhere(), path) returned true)
 }
@@ -119,7 +128,7 @@ claim before rain.heading(percent) {
 // Only a dry one is compared, and that's with the named table's own rows for its streets.
 claim before Itinerary.comparison(trip, originals, _, _) {
   any cli.read<Command>(_, _, _, _, _) returned :route(_, _, options) {
-    any read_table(source) returned streets {
+    any read_csv<Street, TableLayout>(source, _) returned streets {
       options.slower == 0
         and options.compare is some(file)
         and source == file.path()
@@ -215,10 +224,14 @@ fn pack(source: Path, out: Path, leeway: Leeway, limits_file: Path?, max_profile
 
   refuse_unsafe(out) catch io.Error(e) { fail Failure.cannot_start("--out {e}") }
   refuse_overlap(source, limits_file, out) catch io.Error(e) { fail Failure.cannot_start("{e}") }
-  streets = read_table(source)
+  streets = read_csv(source, TableLayout {})
   terms = Terms {
     leeway,
-    limits: if limits_file is some(path) { read_limits(path, streets) } else { none },
+    limits: if limits_file is some(path) {
+      limits.by_name(read_csv(path, LimitsLayout(streets)))
+    } else {
+      none
+    },
   }
 
   print(corrections.report(streets))
@@ -291,10 +304,12 @@ fn route_in_packed(packed: Path, names: [Text]) -> (List<Stored>, Leeway) {
 
 fn route_in_table(source: Path, names: [Text]) -> List<Day> {
   claim if succeeds {
-    any read_table(path) returned streets { path == source and are_rows(result, names, streets) }
+    any read_csv<Street, TableLayout>(path, _) returned streets {
+      path == source and are_rows(result, names, streets)
+    }
   }
 
-  streets = read_table(source)
+  streets = read_csv(source, TableLayout {})
   var rows = Map<Str, Int>()
   for row, street in streets {
     invariant every name, at in rows { 0 <= at < streets.size and streets[at].name == name }
@@ -345,20 +360,21 @@ fn with_packed<T: Owned>(packed: Path, use: fn(PackedFile) -> T fails Unreadable
   }
 }
 
-fn read_table(source: Path) -> List<Street> {
-  // The streets are just those that the reader found, and no other file is opened for it.
-  claim if succeeds {
-    last timetable.Reader.finish returned streets and result == streets
-  }
+// `Row` is a parameter of its own so that other claims can name the rows that a call returned.
+fn read_csv<Row: Owned + Equal + Copy, L: Layout of Row>(
+  source: Path,
+  take layout: L,
+) -> List<Row> {
+  // The rows are just those that the reader found, and no other file is opened for it.
+  claim if succeeds { last Reader<L>.finish returned rows and result == rows }
 
+  claim if succeeds { street_csv.names_differ<L>(result) }
   claim before io.open(path) { path == source }
 
   // That one reader is finished only once it has taken every line, and none is read another way.
-  claim timetable.Reader.new.calls.size <= 1
-  claim before timetable.Reader.finish(_) {
-    with_one_version returned _
-      and io.Reader.each_line returned _
-      and timetable.Reader.add_line never failed
+  claim street_csv.new_reader.calls.size <= 1
+  claim before Reader.finish(_) {
+    with_one_version returned _ and io.Reader.each_line returned _ and Reader.add_line never failed
   }
 
   claim if succeeds {
@@ -367,11 +383,11 @@ fn read_table(source: Path) -> List<Street> {
 
   claim never uses files except [with_one_version, io.Reader.each_line]
 
-  var reader = timetable.Reader.new()
+  var reader = street_csv.new_reader(layout)
   {
     with_one_version(source, input => input.each_line(system.no_limit, line => {
       // Every line goes to the reader, whatever it holds.
-      claim timetable.Reader.add_line(_, line) called
+      claim Reader.add_line(_, line) called
 
       reader.add_line(line)
     }))
@@ -379,44 +395,7 @@ fn read_table(source: Path) -> List<Street> {
     reader.finish()
   } catch e {
     match e {
-      timetable.Mistake(mistake) => fail Failure.refused("{source}: {mistake.message()}")
-      io.Error(reason) => fail Failure.cannot_start("{reason}")
-    }
-  }
-}
-
-fn read_limits(source: Path, streets: [Street]) -> Map<Text, Seconds> {
-  // As with the table, the limits are those of one reader, which took every line of this file.
-  claim if succeeds {
-    last limits.Reader.finish returned by_name and result == by_name
-  }
-
-  claim before io.open(path) { path == source }
-  claim limits.Reader.new.calls.size <= 1
-  claim before limits.Reader.finish(_) {
-    with_one_version returned _
-      and io.Reader.each_line returned _
-      and limits.Reader.add_line never failed
-  }
-
-  claim if succeeds {
-    after io.Reader.each_line(_, _, _) returned _ { io.File.stat returned _ }
-  }
-
-  claim never uses files except [with_one_version, io.Reader.each_line]
-
-  var reader = limits.Reader.new(streets)
-  {
-    with_one_version(source, input => input.each_line(system.no_limit, line => {
-      claim limits.Reader.add_line(_, line) called
-
-      reader.add_line(line)
-    }))
-
-    reader.finish()
-  } catch e {
-    match e {
-      limits.Mistake(mistake) => fail Failure.refused("{source}: {mistake.message()}")
+      street_csv.Mistake(mistake) => fail Failure.refused("{source}: {mistake.message()}")
       io.Error(reason) => fail Failure.cannot_start("{reason}")
     }
   }

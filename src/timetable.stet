@@ -1,9 +1,9 @@
 // The table of travel times, as CSV: a header `street,00:00,00:15,…,23:45`, and then a row for each
 // street. A cell is a whole number of seconds, or `closed`.
 import csv
-import system
 import ./clock
-import ./day { Day, Seconds, quarters }
+import ./day { Day, quarters }
+import ./street_csv { Layout, Problem, parse_seconds }
 
 // Names are printed in reports, where a control character could forge a line or reverse one.
 pub type Name = Text where not it.is_empty() and not has_control_character(it)
@@ -17,95 +17,44 @@ fn is_direction_mark(char: Char) -> Bool { Int(char) is 0x061c | 0x200e | 0x200f
 
 pub data Street { name: Name, times: Day }
 
-pub data Mistake { line: Int, problem: Problem }
+pub data TableLayout {}
 
-pub type Problem =
-  | not_csv(csv.ErrorKind)
-  | bad_header
-  | wrong_cell_count(Size)
-  | bad_name
-  | repeated_name(first_line: Int)
-  | bad_time(quarter: Int)
+pub TableLayout is Layout {
+  Row = Street
+  header_summary = "street,00:00,00:15 and so on to 23:45"
 
-pub fn Mistake.message(self) -> Text {
-  what = match @problem {
-    :not_csv(kind) => "{kind.message()}"
-    :bad_header => "expected the header street,00:00,00:15 and so on to 23:45"
-    :wrong_cell_count(count) =>
-      "expected a name and 96 times, but found {count.with_noun("cell", "cells")}"
-    :bad_name => "the street's name is empty or has a control character"
-    :repeated_name(first_line) => "this street is already on line {first_line}"
-    :bad_time(quarter) =>
-      "{clock.quarter_text(quarter)} must be closed, or whole seconds from 0 to 65535"
-  }
+  fn header() -> List<Text> { header_cells() }
 
-  "line {@line}: {what}"
-}
+  fn street_name(row: Street) -> Str { row.name }
 
-// Reads a table a line at a time, so that its text is never in memory all at once.
-pub type Reader {
-  rows: csv.LineReader,
-  has_header: Bool = false,
-  lines_by_name: Map<Text, Int> = Map(),
-  streets: List<Street> = [],
-}
+  fn parse(self, cells: [Text]) -> Street {
+    claim if succeeds { is_row_of(cells, result) }
+    claim succeeds
+      == (cells.size == 97
+        and Name.of(cells[0]) is not none
+        and every q in 0..96 { is_time(cells[q + 1]) })
 
-pub fn Reader.new() -> Reader {
-  var rows = csv.line_reader(',')
-  rows.max_row_bytes = system.no_limit
-  Reader { rows }
-}
-
-pub fn Reader.add_line(edit self, text: [u8]) {
-  claim csv.LineReader.add_line(line: text) called
-
-  // A line that isn't valid CSV is refused, so no street can be lost in one.
-  claim if csv.LineReader.add_line returned :invalid(_) { fails }
-
-  // Each row after the header adds its street, or else is refused. No other street is touched.
-  claim if succeeds {
-    if old @has_header and csv.LineReader.add_line returned :row {
-      @streets.last() is some(street)
-        and is_row_of(@rows.row, street)
-        and @streets == old @streets + [street]
-    } else {
-      @streets == old @streets
+    if cells.size != 1 + quarters {
+      fail Problem.wrong_cell_count("a name and 96 times", cells.size)
     }
-  }
 
-  outcome = @rows.add_line(text)
-  line = @rows.line
-  match outcome {
-    :need_input => {}
-    :invalid(kind) => fail Mistake { line, problem: :not_csv(kind) }
-    :row if not @has_header => {
-      if @rows.row != header() { fail Mistake { line, problem: :bad_header } }
-      @has_header = true
+    name = Name.of(cells[0])
+      else fail Problem.bad_cell("the street's name is empty or has a control character")
+    var times: Day = [none; quarters]
+    for quarter, cell in cells[1..] {
+      if cell == "closed" { continue }
+      times[quarter] = some(parse_seconds(cell) else fail bad_time(quarter))
     }
-    :row => {
-      street = parse_row(@rows.row) catch problem { fail Mistake { line, problem } }
-      first_line = @lines_by_name.get_or_insert(street.name, line)
-      if first_line != line { fail Mistake { line, problem: :repeated_name(first_line) } }
-      @streets.push(street)
-    }
+
+    Street { name, times }
   }
 }
 
-// Returns the streets in the order of their rows.
-pub fn Reader.finish(take self) -> List<Street> {
-  claim if succeeds { result == old @streets }
-
-  // A quote that's never closed is refused, since it takes in every row after it.
-  claim if succeeds {
-    csv.LineReader.end called and not csv.LineReader.end returned :invalid(_)
-  }
-
-  if @rows.end() is :invalid(kind) { fail Mistake { line: @rows.line, problem: :not_csv(kind) } }
-  if not @has_header { fail Mistake { line: 1, problem: :bad_header } }
-  take @streets
+fn bad_time(quarter: Int) -> Problem {
+  :bad_cell("{clock.quarter_text(quarter)} must be closed, or whole seconds from 0 to 65535")
 }
 
-fn header() -> List<Text> {
+fn header_cells() -> List<Text> {
   var cells: List<Text> = ["street"]
   for quarter in 0..quarters { cells.push(clock.quarter_text(quarter)) }
   cells
@@ -126,26 +75,7 @@ spec fn is_row_of(cells: [Text], street: Street) -> Bool {
   }
 }
 
-fn parse_row(cells: [Text]) -> Street {
-  claim if succeeds { is_row_of(cells, result) }
-  claim succeeds
-    == (cells.size == 97
-      and Name.of(cells[0]) is not none
-      and every q in 0..96 { is_time(cells[q + 1]) })
-
-  if cells.size != 1 + quarters { fail Problem.wrong_cell_count(cells.size) }
-  name = Name.of(cells[0]) else fail Problem.bad_name
-  var times: Day = [none; quarters]
-  for quarter, cell in cells[1..] {
-    if cell == "closed" { continue }
-    number = cell.parse_digits(10) else fail Problem.bad_time(quarter)
-    times[quarter] = some(Seconds.of(number) else fail Problem.bad_time(quarter))
-  }
-
-  Street { name, times }
-}
-
-pub fn header_line() -> Text { csv_line(header()) }
+pub fn header_line() -> Text { csv_line(header_cells()) }
 
 pub fn Street.line(self) -> Text {
   var cells: List<Text> = [@name]

@@ -1,7 +1,7 @@
 import ./samples { flat, flat_but }
 
 fn read_table(text: Str) -> List<Street> {
-  var reader = Reader.new()
+  var reader = street_csv.new_reader(TableLayout {})
   for line in text.lines() { reader.add_line(line) }
   reader.finish()
 }
