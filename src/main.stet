@@ -1,6 +1,6 @@
 // The command line, the output and the exit codes. Each command is in a part, with its options. No
 // other module may use files.
-part command/pack, command/route, command/inspect, command/input
+part command/pack, command/out, command/route, command/inspect, command/input
 
 import cli
 import file_details
@@ -10,7 +10,6 @@ import ./allowance { Leeway, Percent, Terms }
 import ./clock
 import ./corrections
 import ./day { Day, Seconds, in_order }
-import ./devices
 import ./itinerary { Itinerary }
 import ./limits { Limit, LimitsLayout }
 import ./packfile { PackedFile, Stored, Unreadable }
