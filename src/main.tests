@@ -7,22 +7,11 @@ import server/scenarios {
   CommandResult, check_all_or_nothing, check_concurrent, read_file, read_file_bytes, main_host,
   remove_file, run_command, start_command, write_file,
 }
+import ./command/tables {
+  city, closing_streets, district, district_limits, district_options, rainy_limits, rainy_options,
+  rainy_streets, table_of,
+}
 import ./samples { closed_all_day, flat, flat_but }
-
-fn table_of(streets: [Street]) -> Text {
-  timetable.header_line() + streets.map(street => street.line()).join("")
-}
-
-// Akarsu and Moda have one shape, to within 2 seconds. Bahariye needs correcting at 17:15 and
-// 17:30.
-fn city() -> Text {
-  table_of([
-    Street { name: "Moda", times: flat_but(300, [(32, 600), (40, none), (41, none)]) },
-    Street { name: "Bahariye", times: flat_but(60, [(69, 2000), (70, 5000)]) },
-    Street { name: "Akarsu", times: flat_but(100, [(32, 200), (48, 102)]) },
-    Street { name: "Yasak", times: closed_all_day() },
-  ])
-}
 
 // Runs a test's commands on a machine that starts with two tables.
 fn with_tool(scene: fn()) {
@@ -33,6 +22,43 @@ fn with_tool(scene: fn()) {
     files: [("city.csv", city()), ("village.csv", village)],
     scene,
   )
+}
+
+// The same machine, once city.csv has been packed as city.pack.
+fn with_packed_city(scene: fn()) {
+  with_tool(() => {
+    expect run_command("pack city.csv -o city.pack").exit_code == 0
+    scene()
+  })
+}
+
+// The same machine, once a table of streets that close has been packed as t.pack.
+fn with_closing_streets(options: Str, scene: fn()) {
+  with_tool(() => {
+    write_file("t.csv", table_of(closing_streets()))
+    expect run_command("pack t.csv -o t.pack {options}").exit_code == 0
+    scene()
+  })
+}
+
+// The same machine, once the district has been packed as t.pack.
+fn with_packed_district(scene: fn()) {
+  with_tool(() => {
+    write_file("t.csv", table_of(district()))
+    write_file("limits.csv", district_limits)
+    expect run_command("pack t.csv -o t.pack {district_options}").exit_code == 0
+    scene()
+  })
+}
+
+// The same machine, once some streets to slow have been packed as t.pack, in version 2.
+fn with_rainy_streets(scene: fn()) {
+  with_tool(() => {
+    write_file("t.csv", table_of(rainy_streets()))
+    write_file("limits.csv", rainy_limits)
+    expect run_command("pack t.csv -o t.pack {rainy_options}").exit_code == 0
+    scene()
+  })
 }
 
 fn error(exit_code: u8, message: Str) -> CommandResult {
@@ -55,6 +81,41 @@ test "pack reports its corrections, and then what it packed" with scenarios {
     expect run_command("pack city.csv -o city.pack") == CommandResult { stdout }
     expect read_file_bytes("city.pack")?.size == 443
     expect run_command("pack village.csv -o v").stdout.starts_with("No times needed correcting.\n")
+  })
+}
+
+test "the summary gives the largest error that a percent let through" with scenarios {
+  with_tool(() => {
+    write_file("t.csv", table_of(district()))
+    write_file("limits.csv", district_limits)
+    stdout = """
+      corrected Kuşdili at 21:30: 2400s -> 1009s
+      Corrected 1 time on 1 street, where entering later meant leaving earlier.
+      Packed 8 streets into 622 bytes.
+        shared profiles:       1
+        streets that share:    6
+        exceptions:            2
+        largest error:         66s
+
+      """
+    expect run_command("pack t.csv -o t.pack {district_options}") == CommandResult { stdout }
+  })
+}
+
+test "with no profiles, the summary counts every street as an exception" with scenarios {
+  with_tool(() => {
+    write_file("t.csv", table_of(rainy_streets()))
+    write_file("limits.csv", rainy_limits)
+    stdout = """
+      No times needed correcting.
+      Packed 5 streets into 1,102 bytes.
+        shared profiles:       0
+        streets that share:    0
+        exceptions:            5
+        largest error:         0s
+
+      """
+    expect run_command("pack t.csv -o t.pack {rainy_options}") == CommandResult { stdout }
   })
 }
 
@@ -368,14 +429,6 @@ test "a file that's replaced by a rename is never refused" with scenarios {
   })
 }
 
-// The same machine, once city.csv has been packed as city.pack.
-fn with_packed_city(scene: fn()) {
-  with_tool(() => {
-    expect run_command("pack city.csv -o city.pack").exit_code == 0
-    scene()
-  })
-}
-
 test "route times each street from the file, and waits at a closure" with scenarios {
   with_packed_city(() => {
     stdout = """
@@ -468,31 +521,9 @@ test "a comparison holds every street to the tolerance that the file was packed 
   })
 }
 
-fn flat_but_closed(time: Seconds, from: Int, until: Int) -> Day {
-  var times = flat(time)
-  for q in from..until { times[q] = none }
-  times
-}
-
-// The same machine, once a table of streets that close has been packed as t.pack.
-fn with_closing_streets(options: Str, scene: fn()) {
+test "streets that close at different hours still share one profile" with scenarios {
   with_tool(() => {
-    write_file("t.csv", table_of([
-      Street { name: "Moda", times: flat(100) },
-      Street { name: "Çarşı", times: flat_but_closed(60, 40, 72) },
-      Street { name: "Kısa", times: flat(2) },
-      Street { name: "Gece", times: flat_but_closed(30, 0, 24) },
-      Street { name: "Liman", times: flat_but_closed(40, 12, 16) },
-      Street { name: "Sahil", times: flat(829) },
-      Street { name: "Pazar", times: flat_but_closed(45, 73, 96) },
-    ]))
-    expect run_command("pack t.csv -o t.pack {options}").exit_code == 0
-    scene()
-  })
-}
-
-test "the packed file needs nothing more for the warning" with scenarios {
-  with_closing_streets("", () => {
+    write_file("t.csv", table_of(closing_streets()))
     stdout = """
       No times needed correcting.
       Packed 7 streets into 357 bytes.
@@ -595,42 +626,6 @@ test "the warning goes by the file's tolerance, and not by a reopening" with sce
   )
   with_closing_streets("-t {tolerance}", () => {
     expect run_command("route t.pack --at {at} Moda Çarşı").stdout.ends_with(ending)
-  })
-}
-
-fn district() -> List<Street> {
-  [
-    Street { name: "Köprü", times: flat(1200) },
-    Street { name: "Tünel", times: flat(900) },
-    Street { name: "Sahil Yolu", times: flat_but(540, [(32, 660)]) },
-    Street { name: "Çevre Yolu", times: flat_but(540, [(72, 661)]) },
-    Street { name: "Dar Sokak, 3", times: flat_but(15, [(48, 19)]) },
-    Street { name: "Kuşdili", times: flat_but(109, [(86, 2400)]) },
-    Street { name: "Çarşı", times: flat_but_closed(60, 40, 72) },
-    Street { name: "Kapalı", times: closed_all_day() },
-  ]
-}
-
-const district_limits = "street,seconds\nTünel,0\nKöprü,0\nÇarşı,4\n\"Dar Sokak, 3\",50\n"
-const district_options = "-t 2 --percent 10 --limits limits.csv --profiles 1"
-
-// The same machine, once the district has been packed as t.pack.
-fn with_packed_district(scene: fn()) {
-  with_tool(() => {
-    write_file("t.csv", table_of(district()))
-    write_file("limits.csv", district_limits)
-    stdout = """
-      corrected Kuşdili at 21:30: 2400s -> 1009s
-      Corrected 1 time on 1 street, where entering later meant leaving earlier.
-      Packed 8 streets into 622 bytes.
-        shared profiles:       1
-        streets that share:    6
-        exceptions:            2
-        largest error:         66s
-
-      """
-    expect run_command("pack t.csv -o t.pack {district_options}") == CommandResult { stdout }
-    scene()
   })
 }
 
@@ -771,32 +766,6 @@ test "an option that's given twice is named, before any file is read" with scena
   with_tool(() => {
     expect run_command("{command} {first} {second}")
       == error(2, "{name} was given twice (see --help)")
-  })
-}
-
-// The same machine, once some streets to slow have been packed as t.pack, in version 2.
-fn with_rainy_streets(scene: fn()) {
-  with_tool(() => {
-    write_file("t.csv", table_of([
-      Street { name: "Moda Caddesi", times: flat(101) },
-      Street { name: "Bağdat Caddesi", times: flat_but(300, [(40, 601), (41, 601)]) },
-      Street { name: "Çarşı", times: flat_but_closed(60, 40, 72) },
-      Street { name: "Geçit", times: flat(0) },
-      Street { name: "Vapur", times: flat(40_000) },
-    ]))
-    write_file("limits.csv", "street,seconds\nBağdat Caddesi,21\n")
-    stdout = """
-      No times needed correcting.
-      Packed 5 streets into 1,102 bytes.
-        shared profiles:       0
-        streets that share:    0
-        exceptions:            5
-        largest error:         0s
-
-      """
-    expect run_command("pack t.csv -o t.pack -t 2 --percent 10 --limits limits.csv --profiles 0")
-      == CommandResult { stdout }
-    scene()
   })
 }
 

@@ -16,6 +16,13 @@ pub fn flat_but(time: Seconds, changes: [(Quarter, Seconds?)]) -> Day {
   times
 }
 
+// A flat day that's closed from one quarter until another.
+pub fn flat_but_closed(time: Seconds, from: Int, until: Int) -> Day {
+  var times = flat(time)
+  for q in from..until { times[q] = none }
+  times
+}
+
 // A day that takes `usual` seconds, rising to twice that in a rush hour around the given quarter.
 // Each time is then moved by up to `noise` seconds either way.
 pub fn rush_hour(usual: Int, peak: Quarter, noise: Int, edit rng: random.Rng) -> Day {
