@@ -14,7 +14,7 @@ import ./command/tables {
 import ./samples { closed_all_day, flat, flat_but }
 
 // Runs a test's commands on a machine that starts with two tables.
-fn with_tool(scene: fn()) {
+pub fn with_tool(scene: fn()) {
   village = table_of([Street { name: "Akarsu", times: flat(9) }])
   scenarios.run(
     main,
@@ -25,7 +25,7 @@ fn with_tool(scene: fn()) {
 }
 
 // The same machine, once city.csv has been packed as city.pack.
-fn with_packed_city(scene: fn()) {
+pub fn with_packed_city(scene: fn()) {
   with_tool(() => {
     expect run_command("pack city.csv -o city.pack").exit_code == 0
     scene()
@@ -33,7 +33,7 @@ fn with_packed_city(scene: fn()) {
 }
 
 // The same machine, once a table of streets that close has been packed as t.pack.
-fn with_closing_streets(options: Str, scene: fn()) {
+pub fn with_closing_streets(options: Str, scene: fn()) {
   with_tool(() => {
     write_file("t.csv", table_of(closing_streets()))
     expect run_command("pack t.csv -o t.pack {options}").exit_code == 0
@@ -42,7 +42,7 @@ fn with_closing_streets(options: Str, scene: fn()) {
 }
 
 // The same machine, once the district has been packed as t.pack.
-fn with_packed_district(scene: fn()) {
+pub fn with_packed_district(scene: fn()) {
   with_tool(() => {
     write_file("t.csv", table_of(district()))
     write_file("limits.csv", district_limits)
@@ -52,7 +52,7 @@ fn with_packed_district(scene: fn()) {
 }
 
 // The same machine, once some streets to slow have been packed as t.pack, in version 2.
-fn with_rainy_streets(scene: fn()) {
+pub fn with_rainy_streets(scene: fn()) {
   with_tool(() => {
     write_file("t.csv", table_of(rainy_streets()))
     write_file("limits.csv", rainy_limits)
@@ -61,7 +61,7 @@ fn with_rainy_streets(scene: fn()) {
   })
 }
 
-fn error(exit_code: u8, message: Str) -> CommandResult {
+pub fn error(exit_code: u8, message: Str) -> CommandResult {
   CommandResult { exit_code, stderr: "streetpack: {message}\n" }
 }
 
@@ -429,98 +429,6 @@ test "a file that's replaced by a rename is never refused" with scenarios {
   })
 }
 
-test "route times each street from the file, and waits at a closure" with scenarios {
-  with_packed_city(() => {
-    stdout = """
-      street      wait  enter     drive  leave
-      Akarsu         -  09:59:00  1m40s  10:00:40
-      Moda      29m20s  10:30:00  5m00s  10:35:00
-      Bahariye       -  10:35:00  1m00s  10:36:00
-      Total: 37m00s, arriving at 10:36:00.
-
-      """
-    expect run_command("route city.pack --at 09:59 Akarsu Moda Bahariye")
-      == CommandResult { stdout }
-    expect run_command("route city.pack --at 23:59:30 Akarsu Akarsu").stdout
-      .ends_with("Total: 3m20s, arriving at 00:02:50+1d.\n")
-  })
-}
-
-test "route refuses what it can't time" with scenarios {
-  with_packed_city(() => {
-    expect run_command("route city.pack --at 09:00 Moda moda")
-      == error(1, "city.pack: no street is named moda")
-    expect run_command("route city.pack --at 09:00 Moda Yasak")
-      == error(1, "city.pack: Yasak is closed all day")
-    expect run_command("route city.csv --at 09:00 Moda")
-      == error(1, "city.csv: this isn't a packed file")
-    write_file("cut.pack", (read_file_bytes("city.pack") else [])[..400])
-    expect run_command("route cut.pack --at 09:00 Moda")
-      == error(1, "cut.pack: this file is damaged")
-    expect run_command("route x --at 09:00 Moda") == error(2, `"x": no such file or folder`)
-    for arguments in ["--at 24:00 Moda", "--at 09:00", "Moda"] {
-      expect run_command("route city.pack {arguments}").exit_code == 2
-    }
-  })
-}
-
-test "a comparison shows how far the file drifts from the original" with scenarios {
-  with_packed_city(() => {
-    stdout = """
-      street  wait  enter     drive  leave     original  difference
-      Akarsu     -  12:00:00  1m40s  12:01:40  12:01:42         -2s
-      Moda       -  12:01:40  5m00s  12:06:40  12:06:42         -2s
-      Total: 6m40s, arriving at 12:06:40.
-      By the original table: 6m42s, arriving at 12:06:42 (difference -2s).
-
-      """
-    expect run_command("route city.pack --at 12:00 Akarsu Moda --compare city.csv")
-      == CommandResult { stdout }
-  })
-}
-
-test "a comparison tells a correction from an error of packing" with scenarios {
-  with_packed_city(() => {
-    totals = """
-      Total: 16m00s, arriving at 17:46:00.
-      By the original table: 1h23m20s, arriving at 18:53:20 (difference -1h07m20s).
-      By the corrected table: 16m00s, arriving at 17:46:00 (difference 0s).
-
-      """
-    expect run_command("route city.pack --at 17:30 Bahariye --compare city.csv").stdout
-      .ends_with(totals)
-  })
-}
-
-test "a comparison with some other table says so" with scenarios {
-  with_packed_city(() => {
-    report = run_command("route city.pack --at 09:00 Akarsu --compare village.csv").stdout
-    expect report.contains("(difference +1m31s).\nThe file wasn't packed from this table: Akarsu ")
-    expect run_command("route city.pack --at 09:00 Moda --compare village.csv")
-      == error(1, "village.csv: no street is named Moda")
-    write_file("shut.csv", table_of([Street { name: "Moda", times: closed_all_day() }]))
-    expect run_command("route city.pack --at 09:00 Moda --compare shut.csv")
-      == error(1, "shut.csv: Moda is closed all day")
-  })
-}
-
-test "a comparison holds every street to the tolerance that the file was packed at" with scenarios {
-  (noon, is_noticed) = each((Seconds(108), false), (Seconds(109), true))
-  with_tool(() => {
-    first = Street { name: "a", times: flat(50) }
-    write_file("old.csv", table_of([first, Street { name: "b", times: flat(100) }]))
-    write_file("new.csv", table_of([
-      Street { name: "b", times: flat_but(100, [(48, noon)]) },
-      first,
-    ]))
-    expect run_command("pack old.csv -o old.pack -t 8").exit_code == 0
-    outcome = run_command("route old.pack --at 09:00 a b a --compare new.csv")
-    warning = "The file wasn't packed from this table: b differs by more than packing allows.\n"
-    expect outcome.exit_code == 0
-    expect outcome.stdout.ends_with("(difference 0s).\n{if is_noticed { warning } else { "" }}")
-  })
-}
-
 test "streets that close at different hours still share one profile" with scenarios {
   with_tool(() => {
     write_file("t.csv", table_of(closing_streets()))
@@ -534,98 +442,6 @@ test "streets that close at different hours still share one profile" with scenar
 
       """
     expect run_command("pack t.csv -o t.pack") == CommandResult { stdout }
-  })
-}
-
-test "route warns if it gets in just before a closing, even past exceptions" with scenarios {
-  with_closing_streets(each("", "--profiles 0"), () => {
-    near = """
-      street  wait  enter     drive  leave
-      Moda       -  09:58:15  1m40s  09:59:55
-      Çarşı      -  09:59:55  1m00s  10:00:55
-      Total: 2m40s, arriving at 10:00:55.
-      Too near to call: Çarşı closes at 10:00:00. The route may end from 10:00:45 to 18:01:05.
-
-      """
-    expect run_command("route t.pack --at 09:58:15 Moda Çarşı") == CommandResult { stdout: near }
-    clear = """
-      street  wait  enter     drive  leave
-      Moda       -  09:58:14  1m40s  09:59:54
-      Çarşı      -  09:59:54  1m00s  10:00:54
-      Total: 2m40s, arriving at 10:00:54.
-
-      """
-    expect run_command("route t.pack --at 09:58:14 Moda Çarşı") == CommandResult { stdout: clear }
-  })
-}
-
-test "route warns if it just misses a closing, and does so before comparing" with scenarios {
-  with_closing_streets("", () => {
-    near = """
-      street      wait  enter     drive  leave     original  difference
-      Moda           -  09:58:24  1m40s  10:00:04  10:00:04          0s
-      Çarşı   7h59m56s  18:00:00  1m00s  18:01:00  18:01:00          0s
-      Total: 8h02m36s, arriving at 18:01:00.
-      Too near to call: Çarşı closes at 10:00:00. The route may end from 10:00:54 to 18:01:05.
-      By the original table: 8h02m36s, arriving at 18:01:00 (difference 0s).
-
-      """
-    expect run_command("route t.pack --at 09:58:24 --compare t.csv Moda Çarşı")
-      == CommandResult { stdout: near }
-    clear = """
-      street      wait  enter     drive  leave
-      Moda           -  09:58:25  1m40s  10:00:05
-      Çarşı   7h59m55s  18:00:00  1m00s  18:01:00
-      Total: 8h02m35s, arriving at 18:01:00.
-
-      """
-    expect run_command("route t.pack --at 09:58:25 Moda Çarşı") == CommandResult { stdout: clear }
-  })
-}
-
-test "route warns of a closing at midnight, and names only the first" with scenarios {
-  with_closing_streets("", () => {
-    stdout = """
-      street  wait  enter        drive  leave
-      Moda       -  23:58:12     1m40s  23:59:52
-      Kısa       -  23:59:52        2s  23:59:54
-      Gece       -  23:59:54       30s  00:00:24+1d
-      Liman      -  00:00:24+1d    40s  00:01:04+1d
-      Total: 2m52s, arriving at 00:01:04+1d.
-      Too near to call: Gece closes at 00:00:00+1d. The route may end from 00:00:47+1d to 06:01:20+1d.
-
-      """
-    expect run_command("route t.pack --at 23:58:12 Moda Kısa Gece Liman")
-      == CommandResult { stdout }
-  })
-}
-
-test "errors from before a wait don't count toward a later closing" with scenarios {
-  with_closing_streets("", () => {
-    stdout = """
-      street    wait  enter      drive  leave
-      Moda         -  17:00:00   1m40s  17:01:40
-      Moda         -  17:01:40   1m40s  17:03:20
-      Çarşı   56m40s  18:00:00   1m00s  18:01:00
-      Sahil        -  18:01:00  13m49s  18:14:49
-      Pazar        -  18:14:49     45s  18:15:34
-      Total: 1h15m34s, arriving at 18:15:34.
-
-      """
-    expect run_command("route t.pack --at 17:00:00 Moda Moda Çarşı Sahil Pazar")
-      == CommandResult { stdout }
-  })
-}
-
-test "the warning goes by the file's tolerance, and not by a reopening" with scenarios {
-  (tolerance, at, ending) = each(
-    (0, "09:58:19", "arriving at 10:00:59.\n"),
-    (0, "09:58:20", "arriving at 18:01:00.\n"),
-    (20, "09:58:00", "closes at 10:00:00. The route may end from 10:00:00 to 18:01:20.\n"),
-    (20, "17:58:20", "arriving at 18:01:00.\n"),
-  )
-  with_closing_streets("-t {tolerance}", () => {
-    expect run_command("route t.pack --at {at} Moda Çarşı").stdout.ends_with(ending)
   })
 }
 
@@ -644,71 +460,6 @@ test "each street gets the margin that its slowest time and its limit give it" w
 
       """
     expect run_command("list t.pack") == CommandResult { stdout }
-  })
-}
-
-test "the reckonings go by each street's margin" with scenarios {
-  with_packed_district(() => {
-    stdout = """
-      street      wait  enter      drive  leave     original  difference
-      Köprü          -  09:25:31  20m00s  09:45:31  09:45:31          0s
-      Sahil Yolu     -  09:45:31   9m54s  09:55:25  09:54:31        +54s
-      Kuşdili        -  09:55:25   1m49s  09:57:14  09:56:20        +54s
-      Çarşı          -  09:57:14   1m00s  09:58:14  09:57:20        +54s
-      Total: 32m43s, arriving at 09:58:14.
-      Too near to call: Çarşı closes at 10:00:00. The route may end from 09:55:24 to 18:01:04.
-      By the original table: 31m49s, arriving at 09:57:20 (difference +54s).
-      By the corrected table: 31m49s, arriving at 09:57:20 (difference +54s).
-
-      """
-    expect run_command(
-      `route t.pack --at 09:25:31 --compare t.csv Köprü "Sahil Yolu" Kuşdili Çarşı`
-    ) == CommandResult { stdout }
-  })
-}
-
-test "a time that's within the margin, but beyond the percent, shows another table" with scenarios {
-  with_packed_district(() => {
-    var streets = district()
-    streets[5].times[12] = 99
-    write_file("newer.csv", table_of(streets))
-    stdout = """
-      street      wait  enter      drive  leave     original  difference
-      Köprü          -  09:25:30  20m00s  09:45:30  09:45:30          0s
-      Sahil Yolu     -  09:45:30   9m54s  09:55:24  09:54:30        +54s
-      Kuşdili        -  09:55:24   1m49s  09:57:13  09:56:19        +54s
-      Çarşı          -  09:57:13   1m00s  09:58:13  09:57:19        +54s
-      Total: 32m43s, arriving at 09:58:13.
-      By the original table: 31m49s, arriving at 09:57:19 (difference +54s).
-      By the corrected table: 31m49s, arriving at 09:57:19 (difference +54s).
-      The file wasn't packed from this table: Kuşdili differs by more than packing allows.
-
-      """
-    expect run_command(
-      `route t.pack --at 09:25:30 --compare newer.csv Köprü "Sahil Yolu" Kuşdili Çarşı`
-    ) == CommandResult { stdout }
-  })
-}
-
-test "a time that's within the percent, but beyond the margin, shows another table" with scenarios {
-  with_packed_district(() => {
-    var streets = district()
-    streets[0].times[12] = 1201
-    streets[3].times[12] = 491
-    write_file("other.csv", table_of(streets))
-    stdout = """
-      street      wait  enter      drive  leave     original  difference
-      Sahil Yolu     -  07:00:00   9m54s  07:09:54  07:09:00        +54s
-      Çevre Yolu     -  07:09:54   9m00s  07:18:54  07:18:00        +54s
-      Köprü          -  07:18:54  20m00s  07:38:54  07:38:00        +54s
-      Total: 38m54s, arriving at 07:38:54.
-      By the original table: 38m00s, arriving at 07:38:00 (difference +54s).
-      The file wasn't packed from this table: Köprü differs by more than packing allows.
-
-      """
-    expect run_command(
-      `route t.pack --at 07:00:00 --compare other.csv "Sahil Yolu" "Çevre Yolu" Köprü`
-    ) == CommandResult { stdout }
   })
 }
 
@@ -769,172 +520,12 @@ test "an option that's given twice is named, before any file is read" with scena
   })
 }
 
-test "a slowed route says so, and goes by the raised times" with scenarios {
-  with_rainy_streets(() => {
-    stdout = """
-      Slowed by 20%.
-      street          wait  enter     drive  leave
-      Bağdat Caddesi     -  09:50:01  8m01s  09:58:02
-      Geçit              -  09:58:02     0s  09:58:02
-      Moda Caddesi       -  09:58:02  2m02s  10:00:04
-      Total: 10m03s, arriving at 10:00:04.
-
-      """
-    expect run_command(
-      `route t.pack --at 09:50:01 --slower 20 "Bağdat Caddesi" Geçit "Moda Caddesi"`
-    ) == CommandResult { stdout }
-  })
-}
-
-test "a route that's slowed by 0 is a dry one, and can be compared" with scenarios {
-  with_rainy_streets(() => {
-    stdout = """
-      street        wait  enter     drive  leave     original  difference
-      Moda Caddesi     -  09:58:15  1m41s  09:59:56  09:59:56          0s
-      Çarşı            -  09:59:56  1m00s  10:00:56  10:00:56          0s
-      Total: 2m41s, arriving at 10:00:56.
-      Too near to call: Çarşı closes at 10:00:00. The route may end from 10:00:40 to 18:01:06.
-      By the original table: 2m41s, arriving at 10:00:56 (difference 0s).
-
-      """
-    expect run_command(`route t.pack --at 09:58:15 --slower 0 --compare t.csv "Moda Caddesi" Çarşı`)
-      == CommandResult { stdout }
-  })
-}
-
-test "a slower courier runs into a closure, and waits only until it's over" with scenarios {
-  with_rainy_streets(() => {
-    stdout = """
-      Slowed by 20%.
-      street            wait  enter     drive  leave
-      Moda Caddesi         -  09:58:15  2m02s  10:00:17
-      Çarşı         7h59m43s  18:00:00  1m12s  18:01:12
-      Total: 8h02m57s, arriving at 18:01:12.
-
-      """
-    expect run_command(`route t.pack --at 09:58:15 --slower 20 "Moda Caddesi" Çarşı`)
-      == CommandResult { stdout }
-  })
-}
-
-test "the warning goes by the slowed times and margins" with scenarios {
-  with_rainy_streets(() => {
-    stdout = """
-      Slowed by 20%.
-      street        wait  enter     drive  leave
-      Moda Caddesi     -  09:57:43  2m02s  09:59:45
-      Geçit            -  09:59:45     0s  09:59:45
-      Çarşı            -  09:59:45  1m12s  10:00:57
-      Total: 3m14s, arriving at 10:00:57.
-      Too near to call: Çarşı closes at 10:00:00. The route may end from 10:00:37 to 18:01:20.
-
-      """
-    expect run_command(`route t.pack --at 09:57:43 --slower 20 "Moda Caddesi" Geçit Çarşı`)
-      == CommandResult { stdout }
-  })
-}
-
-test "a slowed time is held to 65535" with scenarios {
-  with_rainy_streets(() => {
-    stdout = """
-      Slowed by 100%.
-      street        wait  enter         drive  leave
-      Moda Caddesi     -  08:00:00      3m22s  08:03:22
-      Vapur            -  08:03:22  18h12m15s  02:15:37+1d
-      Total: 18h15m37s, arriving at 02:15:37+1d.
-
-      """
-    expect run_command(`route t.pack --at 08:00:00 --slower 100 "Moda Caddesi" Vapur`)
-      == CommandResult { stdout }
-  })
-}
-
 test "--slower is a whole number from 0 to 100" with scenarios {
   with_rainy_streets(() => {
     for percent in ["101", "-1", "256", "1.5", "20%", "wet", `""`] {
       outcome = run_command(`route t.pack --at 08:00 --slower ` + percent + ` "Moda Caddesi"`)
       expect outcome.exit_code == 2 and outcome.stdout == "" and outcome.stderr.contains("--slower")
     }
-  })
-}
-
-test "a slowed route can't be compared, whatever the files hold" with scenarios {
-  with_rainy_streets(() => {
-    for options in ["t.pack --slower 20 --compare t.csv", "t.csv --compare x --slower 1"] {
-      expect run_command("route {options} --at 08:00 \"Moda Caddesi\"")
-        == error(2, "--slower can't be used with --compare (see --help)")
-    }
-  })
-}
-
-test "a slowed route that's refused prints nothing" with scenarios {
-  with_packed_city(() => {
-    expect run_command("route city.pack --at 09:00 --slower 20 Moda moda")
-      == error(1, "city.pack: no street is named moda")
-    expect run_command("route city.pack --at 09:00 --slower 20 Moda Yasak")
-      == error(1, "city.pack: Yasak is closed all day")
-  })
-}
-
-test "in version 1, the tolerance is slowed as each street's margin" with scenarios {
-  (tolerance, warning) = each(
-    (
-      5,
-      "Too near to call: Çarşı closes at 10:00:00. The route may end from 10:00:54 to 18:01:18.\n",
-    ),
-    (4, ""),
-  )
-  with_closing_streets("-t {tolerance}", () => {
-    trip = """
-      Slowed by 20%.
-      street  wait  enter     drive  leave
-      Moda       -  09:57:54  2m00s  09:59:54
-      Çarşı      -  09:59:54  1m12s  10:01:06
-      Total: 3m12s, arriving at 10:01:06.
-
-      """
-    expect run_command("route t.pack --at 09:57:54 --slower 20 Moda Çarşı")
-      == CommandResult { stdout: trip + warning }
-  })
-}
-
-test "as a jam clears in the rain, setting off later still doesn't end earlier" with scenarios {
-  // Raised and left uncut, Bahariye would take 2232s at 17:15, 1152s at 17:30 and 72s at 17:45.
-  (at, total) =
-    each(("17:15", "31m12s"), ("17:20", "26m12s"), ("17:30", "16m12s"), ("17:45", "1m12s"))
-  with_packed_city(() => {
-    expect run_command("route city.pack --at {at} --slower 20 Bahariye").stdout
-      .ends_with("Total: {total}, arriving at 17:46:12.\n")
-  })
-}
-
-test "a slowed route may name a street twice, and doesn't mention a cut" with scenarios {
-  with_tool(() => {
-    write_file("t.csv", table_of([
-      Street { name: "Köprü", times: flat_but(100, [(32, 1000)]) },
-      Street { name: "Moda", times: flat(60) },
-    ]))
-    summary = """
-      No times needed correcting.
-      Packed 2 streets into 317 bytes.
-        shared profiles:       0
-        streets that share:    0
-        exceptions:            2
-        largest error:         0s
-
-      """
-    expect run_command("pack t.csv -o t.pack --profiles 0") == CommandResult { stdout: summary }
-    stdout = """
-      Slowed by 20%.
-      street  wait  enter      drive  leave
-      Köprü      -  08:00:00  17m00s  08:17:00
-      Moda       -  08:17:00   1m12s  08:18:12
-      Moda       -  08:18:12   1m12s  08:19:24
-      Total: 19m24s, arriving at 08:19:24.
-
-      """
-    expect run_command("route t.pack --at 08:00 --slower 20 Köprü Moda Moda")
-      == CommandResult { stdout }
   })
 }
 
