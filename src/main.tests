@@ -1,6 +1,5 @@
 // These tests run the real main on a simulated machine.
 import crc
-import csv
 import file_details
 import sim
 import server/scenarios {
@@ -22,6 +21,10 @@ pub fn with_tool(scene: fn()) {
     files: [("city.csv", city()), ("village.csv", village)],
     scene,
   )
+}
+
+pub fn error(exit_code: u8, message: Str) -> CommandResult {
+  CommandResult { exit_code, stderr: "streetpack: {message}\n" }
 }
 
 // The same machine, once city.csv has been packed as city.pack.
@@ -61,8 +64,28 @@ pub fn with_rainy_streets(scene: fn()) {
   })
 }
 
-pub fn error(exit_code: u8, message: Str) -> CommandResult {
-  CommandResult { exit_code, stderr: "streetpack: {message}\n" }
+// Each way for a command to read a CSV file.
+pub table Input | file: Str    | command: Str {
+  times         | "t.csv"      | "pack t.csv -o out.pack --limits limits.csv --profiles 0"
+  limits        | "limits.csv" | "pack t.csv -o out.pack --limits limits.csv --profiles 0"
+  compared      | "t.csv"      | "route t.pack --at 00:00 --compare t.csv first last"
+}
+
+// A version of the file, with these numbers in its first and last rows. Blank lines keep those rows
+// in different chunks.
+pub fn Input.text(self, first: Str, last: Str) -> Text {
+  (header, other_cells) = match self {
+    :limits => ("street,seconds\n", "")
+    else => (timetable.header_line(), ",60".repeat(95))
+  }
+
+  "{header}first,{first}{other_cells}\n{"\n".repeat(5000)}last,{last}{other_cells}\n"
+}
+
+pub fn write_sound_inputs() {
+  write_file("t.csv", Input.times.text("1", "2"))
+  write_file("limits.csv", Input.limits.text("1", "2"))
+  expect run_command("pack t.csv -o t.pack").exit_code == 0
 }
 
 test "pack reports its corrections, and then what it packed" with scenarios {
@@ -277,158 +300,6 @@ test "two commands at once act as if one ran after the other" (
   with_tool(() => check_concurrent(first.arguments, second.arguments))
 }
 
-// Streets that take 60s all day, but for the first one's first cell. They're read in several
-// chunks.
-fn long_table(first_cell: Seconds) -> Text {
-  table_of(List.filled_by(50, i => Street {
-    name: "street {i}",
-    times: if i == 0 { flat_but(60, [(0, first_cell)]) } else { flat(60) },
-  }))
-}
-
-// Runs a command, and calls `change` just before the command's file operation of this number. It
-// also returns whether there was such an operation.
-fn run_interrupted(command: Str, operation: Int, change: concurrent fn()) -> (CommandResult, Bool) {
-  (outcome, changed) =
-    sim.pause_at_file_operation(operation, 1m, () => run_command(command), _ => change())
-  (outcome, changed is not none)
-}
-
-fn changed_error(file: Str) -> CommandResult {
-  error(2, "\"{file}\": it has changed since it was read")
-}
-
-test "a table that's saved over during a pack gives no time that neither version has"
-    with scenarios {
-  operation = each(1..=20)
-  with_tool(() => {
-    write_file("t.csv", long_table(60))
-    (outcome, _) =
-      run_interrupted("pack t.csv -o t.pack", operation, () => write_file("t.csv", long_table(600)))
-    if outcome.exit_code == 0 {
-      stored = run_command("unpack t.pack").stdout
-      expect stored.lines().count(line => line.ends_with(",60".repeat(95))) == 50
-    } else {
-      expect outcome == changed_error("t.csv") and read_file_bytes("t.pack") is none
-    }
-  })
-}
-
-// Each way for a command to read a CSV file.
-table Input | file: Str    | command: Str {
-  times     | "t.csv"      | "pack t.csv -o out.pack --limits limits.csv --profiles 0"
-  limits    | "limits.csv" | "pack t.csv -o out.pack --limits limits.csv --profiles 0"
-  compared  | "t.csv"      | "route t.pack --at 00:00 --compare t.csv first last"
-}
-
-// A version of the file, with these numbers in its first and last rows. Blank lines keep those rows
-// in different chunks.
-fn Input.text(self, first: Str, last: Str) -> Text {
-  (header, other_cells) = match self {
-    :limits => ("street,seconds\n", "")
-    else => (timetable.header_line(), ",60".repeat(95))
-  }
-
-  "{header}first,{first}{other_cells}\n{"\n".repeat(5000)}last,{last}{other_cells}\n"
-}
-
-fn write_sound_inputs() {
-  write_file("t.csv", Input.times.text("1", "2"))
-  write_file("limits.csv", Input.limits.text("1", "2"))
-  expect run_command("pack t.csv -o t.pack").exit_code == 0
-}
-
-type Edit = same_size | longer | shorter | longer_at_same_time | mended | spoiled | emptied
-
-// What the file holds before and after.
-fn Edit.versions(self, input: Input) -> (Text, Text) {
-  match self {
-    :same_size => (input.text("1", "2"), input.text("3", "4"))
-    :longer | :longer_at_same_time => (input.text("1", "2"), input.text("300", "4"))
-    :shorter => (input.text("100", "2"), input.text("3", "4"))
-    :mended => (input.text("x", "2"), input.text("3", "4"))
-    :spoiled => (input.text("1", "2"), input.text("3", "x"))
-    :emptied => (input.text("1", "2"), "")
-  }
-}
-
-fn Edit.save_over(self, input: Input) {
-  main_host().run_function(() => {
-    path: Path = "./{input.file}"
-    was = io.open(path).stat() catch e { panic("{e}") }
-    write_file(input.file, @versions(input).1)
-    if self == :longer_at_same_time {
-      file_details.set_times(path, was.modified, was.modified) catch e { panic("{e}") }
-    }
-  })
-}
-
-// All that a user gets from a command: what it prints, and the file that it saves.
-data Effects { outcome: CommandResult, saved: List<u8>? }
-
-fn take_effects(outcome: CommandResult) -> Effects {
-  saved = read_file_bytes("out.pack")
-  if saved is not none { remove_file("out.pack") }
-  Effects { outcome, saved }
-}
-
-// Makes the change before each of the command's file operations in turn. It says which version the
-// command went by each time, leaving out repeats.
-fn versions_used(input: Input, edit_made: Edit, change: concurrent fn()) -> List<Text> {
-  write_sound_inputs()
-  (before, after) = edit_made.versions(input)
-  [by_old, by_new] = [before, after].map(text => {
-    write_file(input.file, text)
-    take_effects(run_command(input.command))
-  }) else panic("there are two")
-
-  refused = Effects { outcome: changed_error(input.file), saved: none }
-
-  var used = List<Text>(), operation = 1
-  loop {
-    write_file(input.file, before)
-    (outcome, was_changed) = run_interrupted(input.command, operation, change)
-    effects = take_effects(outcome)
-    used.push(
-      if effects == by_old {
-        "old"
-      } else if effects == by_new {
-        "new"
-      } else if effects == refused {
-        "refused"
-      } else {
-        "neither: {outcome.stderr}"
-      }
-    )
-
-    if not was_changed { break }
-    operation += 1
-  }
-
-  used.dedup()
-  used
-}
-
-test "whenever a file is saved over, a command goes by one whole version of it, or refuses"
-    with scenarios {
-  (input, edit_made) = (each(Input.all), each(Edit.all))
-  with_tool(() => {
-    expect versions_used(input, edit_made, () => edit_made.save_over(input))
-      == ["new", "refused", "old"]
-  })
-}
-
-test "a file that's replaced by a rename is never refused" with scenarios {
-  input = each(Input.all)
-  with_tool(() => {
-    used = versions_used(input, :longer, () => main_host().run_function(() => {
-      io.save("./{input.file}", Edit.longer.versions(input).1) catch e { panic("{e}") }
-    }))
-
-    expect used == ["new", "old"]
-  })
-}
-
 test "streets that close at different hours still share one profile" with scenarios {
   with_tool(() => {
     write_file("t.csv", table_of(closing_streets()))
@@ -483,20 +354,6 @@ test "limits hold without a percent, and make a file of version 2" with scenario
     expect read_file_bytes("a")?.get(4) == 2
     expect run_command("list a").stdout.lines().map(line => "{line.cut_last(',').1 else ""}")
       == ["margin", "0", "5", "0", "5"]
-  })
-}
-
-test "with limits that won't do, nothing is saved and there's no report" with scenarios {
-  with_packed_district(() => {
-    write_file("typo.csv", "street,seconds\nKöprü,0\nTunel,0\nKöprü,5\n")
-    expect run_command("pack t.csv -o u.pack --percent 10 --limits typo.csv")
-      == error(1, "typo.csv: line 3: the table has no such street")
-    expect run_command("pack t.csv -o u.pack --limits t.csv")
-      == error(1, "t.csv: line 1: expected the header street,seconds")
-    expect run_command("pack t.csv -o u.pack --limits x") == error(2, `"x": no such file or folder`)
-    expect run_command("pack t.csv -o ./limits.csv --limits limits.csv")
-      == error(2, "--out would overwrite the limits")
-    expect read_file_bytes("u.pack") is none and read_file("limits.csv") == district_limits
   })
 }
 
@@ -591,105 +448,6 @@ test "list refuses a file whose times are out of order, though it prints none" w
     bytes.put_le32(crc.crc32(0, bytes))
     write_file("forged.pack", bytes)
     expect run_command("list forged.pack") == error(1, "forged.pack: this file is damaged")
-  })
-}
-
-test "no row is skipped for its name, and the last one needs no line ending" with scenarios {
-  with_tool(() => {
-    // These are in byte order, as unpack prints them.
-    names: List<Text> = [" a", `"b", c`, "#1", "-1", "//", ";", "=1", "closed", "street", "Çarşı"]
-    text = table_of(names.map(name => Street { name, times: flat(9) }))
-    write_file("odd.csv", text.trim_suffix("\n"))
-    expect run_command("pack odd.csv -o odd.pack").exit_code == 0
-    expect run_command("unpack odd.pack") == CommandResult { stdout: text }
-  })
-}
-
-// Three streets, of which the one at this position has a name of this many letters.
-fn table_with_long_name(position: Int, letters: Size) -> Text {
-  var names: List<Text> = ["A", "B"]
-  names.insert(position, "x".repeat(letters))
-  table_of(names.map(name => Street { name, times: flat(60) }))
-}
-
-test "a street with a name of 5,000 letters is packed" with scenarios {
-  with_tool(() => {
-    write_file("long.csv", table_with_long_name(1, 5000))
-    stdout = """
-      No times needed correcting.
-      Packed 3 streets into 5,266 bytes.
-        shared profiles:       1
-        streets that share:    3
-        exceptions:            0
-        largest error:         0s
-
-      """
-    expect run_command("pack long.csv -o long.pack") == CommandResult { stdout }
-  })
-}
-
-test "no row is skipped for its length or its place" with scenarios {
-  // The file is read in chunks of 4 to 64 KB, and a CSV row's usual limit is 1 MB.
-  (position, letters) = (each(0..3), each(1, 5000, 70_000, 1_100_000))
-  with_tool(() => {
-    write_file("long.csv", table_with_long_name(position, letters))
-    expect run_command("pack long.csv -o long.pack").exit_code == 0
-    expect run_command("unpack long.pack")
-      == CommandResult { stdout: table_with_long_name(2, letters) }
-  })
-}
-
-test "a street can have a limit, however long its name" with scenarios {
-  with_tool(() => {
-    name = "x".repeat(1_100_000)
-    write_file("long.csv", table_with_long_name(1, name.size))
-    write_file("limits.csv", "street,seconds\n{name},1\nA,2")
-    expect run_command("pack long.csv -o long.pack --limits limits.csv").exit_code == 0
-    expect run_command("list long.pack")
-      == CommandResult { stdout: "street,profile,margin\nA,0,2\nB,0,5\n{name},0,1\n" }
-  })
-}
-
-test "a line that isn't a new street is refused, and never passed over" with scenarios {
-  row = Street { name: "a", times: flat(9) }.line()
-  one_cell = "expected a name and 96 times, but found 1 cell"
-  (line, problem) = each(
-    (row, "this street is already on line 2"),
-    (timetable.header_line(), "00:00 must be closed, or whole seconds from 0 to 65535"),
-    (",".repeat(96) + "\n", "the street's name is empty or has a control character"),
-    (" \n", one_cell),
-    ("# a comment\n", one_cell),
-    ("x".repeat(5000), one_cell),
-  )
-  with_tool(() => {
-    // The blank line holds no street, but it's counted.
-    write_file("bad.csv", timetable.header_line() + row + "\n" + line)
-    expect run_command("pack bad.csv -o bad.pack") == error(1, "bad.csv: line 4: {problem}")
-  })
-}
-
-test "a line that isn't valid CSV is refused, wherever it is in the table or the limits"
-    with scenarios {
-  (name, kind) = each(
-    (concat([`Ali "Bey" Sokak`]), csv.ErrorKind.bare_quote),
-    (concat([`"Ali" Bey`]), csv.ErrorKind.text_after_quote),
-    (concat([`"Ali Bey`]), csv.ErrorKind.unclosed_quote),
-    (concat(["Ali\rBey"]), csv.ErrorKind.bare_cr),
-    (concat(["Ali ", [0xfe]]), csv.ErrorKind.invalid_utf8),
-  )
-  (input, position) = (each(Input.all), each(1..=3))
-  with_tool(() => {
-    write_sound_inputs()
-    var lines =
-      input.text("1", "2").lines().filter(line => not line.is_empty()).map(line => concat([line]))
-    lines.insert(position, concat([
-      name,
-      lines[1].strip_prefix("first") else panic("it's that row"),
-    ]))
-    write_file(input.file, lines.join("\n"))
-    expect run_command(input.command)
-      == error(1, "{input.file}: line {position + 1}: {kind.message()}")
-    expect read_file_bytes("out.pack") is none
   })
 }
 
