@@ -1,56 +1,50 @@
 // Options that are refused, whichever command they're given to.
-import server/scenarios { read_file_bytes, run_command }
-import ../main { error, with_packed_city, with_rainy_streets, with_tool }
+import server/scenarios { CommandResult, read_file_bytes, remove_file, run_command }
+import ../main { error, with_packed_city, with_tool }
 
-// The options that take a number from 0 up to some limit.
-table Bounded | command: Str                      | option: Str   | highest: Int {
-  tolerance   | "pack village.csv -o a"           | "--tolerance" | 65535
-  percent     | "pack village.csv -o a"           | "--percent"   | 100
-  slower      | "route city.pack --at 08:00 Moda" | "--slower"    | 100
+// The options that take a whole number from 0 up to some limit.
+table Bounded | option: Str   | highest: Int | range: Str        | file: Str {
+  tolerance   | "--tolerance" | 65535        | "from 0 to 65535" | "city.csv"
+  percent     | "--percent"   | 100          | "0 to 100"        | "city.csv"
+  slower      | "--slower"    | 100          | "0 to 100"        | "city.pack"
 }
 
-test "a number is accepted, or else is told the range that would be" (bounded: Bounded, drawn: Int)
+fn Bounded.run(self, file: Str, value: Str) -> CommandResult {
+  command = match self {
+    :tolerance | :percent => "pack {file} -o out.pack"
+    :slower => "route {file} --at 08:00 Moda"
+  }
+
+  run_command("{command} {@option} {value}")
+}
+
+test "a number is accepted if it's in range, and is otherwise told the range" (drawn: Int)
     with scenarios {
+  bounded = each(Bounded.all)
   with_packed_city(() => {
-    for number in [drawn, 0, bounded.highest, bounded.highest + 1] {
-      outcome = run_command("{bounded.command} {bounded.option} {number}")
+    for number in [drawn, -1, 0, bounded.highest, bounded.highest + 1, 256, 300] {
+      outcome = bounded.run(bounded.file, "{number}")
       if 0 <= number <= bounded.highest {
         expect outcome.exit_code == 0
+        if read_file_bytes("out.pack") is not none { remove_file("out.pack") }
       } else {
-        expect outcome.exit_code == 2 and outcome.stdout == ""
-        expect outcome.stderr.starts_with("streetpack: {bounded.option} must be ")
-        expect outcome.stderr.ends_with(" 0 to {bounded.highest} (see --help)\n")
+        expect outcome == error(2, "{bounded.option} must be {bounded.range} (see --help)")
+        expect read_file_bytes("out.pack") is none
+
+        // That's said before any file is read.
+        expect bounded.run("missing", "{number}") == outcome
       }
     }
   })
 }
 
-test "a percent is a whole number from 0 to 100" with scenarios {
-  with_tool(() => {
-    for percent in ["-1", "101", "256", "1.5", "10%", "ten"] {
-      outcome = run_command("pack city.csv -o a --percent {percent}")
-      expect outcome.exit_code == 2 and outcome.stdout == "" and read_file_bytes("a") is none
-    }
-
-    expect run_command("pack city.csv -o a --percent 100").exit_code == 0
-    expect run_command("list a").stdout.lines().map(line => "{line.cut_last(',').1 else ""}")
-      == ["margin", "200", "1860", "600", "5"]
-  })
-}
-
-test "the message for a percent that's out of range gives the right range" with scenarios {
-  (command, option) = each(("pack x -o a", "--percent"), ("route x --at 08:00 Moda", "--slower"))
-  with_tool(() => {
-    expect run_command("{command} {option} {each("-1", "101", "300")}")
-      == error(2, "{option} must be 0 to 100 (see --help)")
-  })
-}
-
-test "--slower is a whole number from 0 to 100" with scenarios {
-  with_rainy_streets(() => {
-    for percent in ["101", "-1", "256", "1.5", "20%", "wet", `""`] {
-      outcome = run_command(`route t.pack --at 08:00 --slower ` + percent + ` "Moda Caddesi"`)
-      expect outcome.exit_code == 2 and outcome.stdout == "" and outcome.stderr.contains("--slower")
+test "what isn't a whole number is refused, and its option is named" with scenarios {
+  bounded = each(Bounded.all)
+  with_packed_city(() => {
+    for value in ["1.5", "10%", "20%", "ten", "wet", `""`] {
+      outcome = bounded.run(bounded.file, value)
+      expect outcome.exit_code == 2 and outcome.stderr.contains(bounded.option)
+      expect outcome.stdout == "" and read_file_bytes("out.pack") is none
     }
   })
 }

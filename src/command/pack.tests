@@ -126,6 +126,14 @@ test "pack uses all of the tolerance and no more, which is 5 seconds by default"
   })
 }
 
+test "at --percent 100, a street's margin is its slowest time" with scenarios {
+  with_tool(() => {
+    expect run_command("pack city.csv -o a --percent 100").exit_code == 0
+    expect run_command("list a").stdout.lines().map(line => "{line.cut_last(',').1 else ""}")
+      == ["margin", "200", "1860", "600", "5"]
+  })
+}
+
 test "with no percent, pack writes the bytes that it did before there was a version 2"
     with scenarios {
   with_tool(() => {
