@@ -1,134 +1,8 @@
 import random
-import ./samples { flat_but }
+import ./samples { flat_but, sealed }
 
-// A file that's put together by hand from FORMAT.md. "a" and "ccc" share a profile, "bb" has its
-// own, and "ccc" is closed at 00:15.
-fn sample_body(
-  own_peak: u32 = 700,
-  last_profile: u32 = 0,
-  last_letter: u8 = 'c',
-  last_end: u32 = 6,
-  last_base: u32 = 31,
-  last_closure: u32 = 1,
-) -> List<u8> {
-  var out = concat(["STPK", [1, 5, 0], [6, 0, 0, 0], "abbcc", [last_letter]])
-  column.put(edit out, [1, 3, last_end])
-  column.put(edit out, [100, 0, last_base])
-  column.put(edit out, [0, 1, last_profile])
-  column.put(edit out, [0, 0, last_closure])
-  column.put(edit out, List.filled_by(96, q => if q == 32 { u32(65535) } else { 32768 }))
-  column.put(edit out, List.filled_by(96, q => if q == 70 { own_peak } else { 7 }))
-  column.put(edit out, List.filled_by(192, i => if i == 97 { u32(1) } else { 0 }))
-  out
-}
-
-fn sealed(take body: List<u8>) -> List<u8> {
-  body.put_le32(crc.crc32(0, body))
-  body
-}
-
-test "streets are found by name, and read as the format says" {
-  bytes = sealed(sample_body())
-  file = open(bytes)
-  expect file.leeway == Leeway { tolerance: 5 } and file.street_count() == 3
-  expect file.find("a")?.times == flat_but(50, [(32, 100)])
-  expect file.find("bb")?.times == flat_but(7, [(70, 700)])
-  expect file.street_at(2) == Street { name: "ccc", times: flat_but(16, [(1, none), (32, 31)]) }
-  for missing in ["", "A", "b", "bbb", "d"] { expect file.find(missing) is none }
-}
-
-// The same streets in version 2.
-fn body_with(percent: u8, margins: [u32]) -> List<u8> {
-  var out = concat(["STPK", [2, 5, 0], [percent], sample_body()[7..]])
-  column.put(edit out, margins)
-  out
-}
-
-test "in version 1, every street's margin is the tolerance" {
-  bytes = sealed(sample_body())
-  expect open(bytes).find(each("a", "bb", "ccc"))?.margin == 5
-}
-
-test "version 2 adds a percent, and a margin for each street" {
-  bytes = sealed(body_with(100, [0, 65535, 31]))
-  file = open(bytes)
-  expect file.leeway == Leeway { tolerance: 5, percent: 100 }
-  expect file.find("a") == Stored { times: flat_but(50, [(32, 100)]), margin: 0 }
-  expect file.find("bb") == Stored { times: flat_but(7, [(70, 700)]), margin: 65535 }
-  expect file.margin_at(2) == 31
-}
-
-test "a percent over 100, a margin over 65535 or a wrong number of margins spoils the whole file" {
-  expect refusal(sealed(body_with(101, [5, 5, 5]))) == :damaged
-  expect refusal(sealed(body_with(10, [5, 5, 65536]))) == :damaged
-  expect refusal(sealed(body_with(10, List.filled(each(0, 2, 4), u32(5))))) == :damaged
-}
-
-test "a body is refused under any other version's number" {
-  var body = each(sample_body(), body_with(0, [5, 5, 5]))
-  version = body[4]
-  for other in 0..256 {
-    if other == version { continue }
-    body[4] = u8(other)
-    expect refusal(sealed(body)) == if other is 1 | 2 { :damaged } else { :other_version }
-  }
-}
-
-fn refusal(bytes: [u8]) -> Unreadable? {
-  _ = open(bytes) catch reason { return reason }
-  none
-}
-
-test "a file with any bit flipped, or cut short anywhere, is refused" {
-  var bytes = sealed(each(sample_body(), body_with(10, [5, 70, 0])))
-  for at in 0..bytes.size {
-    expect refusal(bytes[..at]) is not none
-    for bit in 0..8 {
-      bytes[at] ^= u8(1 << bit)
-      expect refusal(bytes)
-        == if at < 4 { :not_packed } else if at == 4 { :other_version } else { :damaged }
-      bytes[at] ^= u8(1 << bit)
-    }
-  }
-}
-
-test "a good checksum doesn't excuse extra bytes, a missing profile or times out of order" {
-  expect refusal(sealed(sample_body() + [0])) == :damaged
-  no_profile = sealed(sample_body(last_profile: 2))
-  expect open(no_profile).find("ccc") fails :damaged
-  too_steep = sealed(sample_body(own_peak: 908))
-  expect open(too_steep).find("bb") fails :damaged
-}
-
-test "a good checksum doesn't excuse a body that's cut short" {
-  body = each(sample_body(), body_with(10, [5, 70, 0]))
-  for size in 5..body.size { expect refusal(sealed(body[..size])) == :damaged }
-}
-
-test "a name that ends in an impossible place spoils the whole file" {
-  expect refusal(sealed(sample_body(last_end: each(2, 3, 7)))) == :damaged
-}
-
-test "a street with an impossible number or name is damaged, and isn't misread" {
-  bodies = [
-    sample_body(last_profile: 2),
-    sample_body(last_closure: 2),
-    sample_body(last_base: 65536 + 31),
-    sample_body(last_base: 2000),  // This falls by 1,000 seconds in a quarter hour.
-    sample_body(last_letter: '\n'),
-    sample_body(last_letter: 0xff),
-  ]
-  bytes = sealed(bodies[each(0..6)])
-  expect open(bytes).street_at(0).name == "a"
-  expect open(bytes).street_at(2) fails :damaged
-}
-
-test "an own time that's too large for the format is damaged, and doesn't wrap around" {
-  bytes = sealed(sample_body(own_peak: 65536 + 7))
-  expect open(bytes).find("bb") fails :damaged
-}
-
-// A file's parts as plain lists, for a test to spoil. Each of its three streets has its own letter.
+// A file's parts as plain lists, which are put together by hand from FORMAT.md. By default it has
+// three flat streets with a letter each, so that one change can make two names the same.
 data Parts {
   names: List<u8> = copy "abc".bytes,
   name_ends: List<u32> = [1, 2, 3],
@@ -143,7 +17,8 @@ data Parts {
   margins: List<u32> = [10, 5, 0],
 }
 
-fn Parts.bytes(self) -> List<u8> {
+// All of the file but its checksum.
+fn Parts.body(self) -> List<u8> {
   var out = concat(["STPK", [@version, 5, 0]])
   if @version == 2 { out.push(@percent) }
   out.put_le32(u32(@names.size))
@@ -156,7 +31,30 @@ fn Parts.bytes(self) -> List<u8> {
   column.put(edit out, @own_profiles)
   column.put(edit out, @closure_patterns)
   if @version == 2 { column.put(edit out, @margins) }
-  sealed(out)
+  out
+}
+
+fn Parts.bytes(self) -> List<u8> { sealed(@body()) }
+
+// "a" and "ccc" share a profile with a peak at 08:00, "bb" has its own, and "ccc" is closed at
+// 00:15.
+fn sample(own_peak: u32 = 700) -> Parts {
+  Parts {
+    names: copy "abbccc".bytes,
+    name_ends: [1, 3, 6],
+    bases: [100, 0, 31],
+    shared_profiles: List.filled_by(96, q => if q == 32 { u32(65535) } else { 32768 }),
+    own_profiles: List.filled_by(96, q => if q == 70 { own_peak } else { 7 }),
+  }
+}
+
+fn sample_in_version_2(percent: u8, margins: [u32]) -> Parts {
+  Parts { ..sample(), version: 2, percent, margins }
+}
+
+fn refusal(bytes: [u8]) -> Unreadable? {
+  _ = open(bytes) catch reason { return reason }
+  none
 }
 
 fn all_streets(bytes: [u8]) -> List<Street> {
@@ -164,6 +62,95 @@ fn all_streets(bytes: [u8]) -> List<Street> {
   var streets = List<Street>()
   for index in 0..file.street_count() { streets.push(file.street_at(index)) }
   streets
+}
+
+test "streets are found by name, and read as the format says" {
+  bytes = sample().bytes()
+  file = open(bytes)
+  expect file.leeway == Leeway { tolerance: 5 } and file.street_count() == 3
+  expect file.find("a")?.times == flat_but(50, [(32, 100)])
+  expect file.find("bb")?.times == flat_but(7, [(70, 700)])
+  expect file.street_at(2) == Street { name: "ccc", times: flat_but(16, [(1, none), (32, 31)]) }
+  for missing in ["", "A", "b", "bbb", "d"] { expect file.find(missing) is none }
+}
+
+test "in version 1, every street's margin is the tolerance" {
+  bytes = sample().bytes()
+  expect open(bytes).find(each("a", "bb", "ccc"))?.margin == 5
+}
+
+test "version 2 adds a percent, and a margin for each street" {
+  bytes = sample_in_version_2(100, [0, 65535, 31]).bytes()
+  file = open(bytes)
+  expect file.leeway == Leeway { tolerance: 5, percent: 100 }
+  expect file.find("a") == Stored { times: flat_but(50, [(32, 100)]), margin: 0 }
+  expect file.find("bb") == Stored { times: flat_but(7, [(70, 700)]), margin: 65535 }
+  expect file.margin_at(2) == 31
+}
+
+test "a percent over 100, a margin over 65535 or a wrong number of margins spoils the whole file" {
+  expect refusal(sample_in_version_2(101, [5, 5, 5]).bytes()) == :damaged
+  expect refusal(sample_in_version_2(10, [5, 5, 65536]).bytes()) == :damaged
+  expect refusal(sample_in_version_2(10, List.filled(each(0, 2, 4), u32(5))).bytes()) == :damaged
+}
+
+test "a body is refused under any other version's number" {
+  var body = each(sample(), sample_in_version_2(0, [5, 5, 5])).body()
+  version = body[4]
+  for other in 0..256 {
+    if other == version { continue }
+    body[4] = u8(other)
+    expect refusal(sealed(body)) == if other is 1 | 2 { :damaged } else { :other_version }
+  }
+}
+
+test "a file with any bit flipped, or cut short anywhere, is refused" {
+  var bytes = each(sample(), sample_in_version_2(10, [5, 70, 0])).bytes()
+  for at in 0..bytes.size {
+    expect refusal(bytes[..at]) is not none
+    for bit in 0..8 {
+      bytes[at] ^= u8(1 << bit)
+      expect refusal(bytes)
+        == if at < 4 { :not_packed } else if at == 4 { :other_version } else { :damaged }
+      bytes[at] ^= u8(1 << bit)
+    }
+  }
+}
+
+test "a good checksum doesn't excuse extra bytes, a missing profile or times out of order" {
+  expect refusal(sealed(sample().body() + [0])) == :damaged
+  no_profile = Parts { ..sample(), profile_numbers: [0, 1, 2] }.bytes()
+  expect open(no_profile).find("ccc") fails :damaged
+  too_steep = sample(own_peak: 908).bytes()
+  expect open(too_steep).find("bb") fails :damaged
+}
+
+test "a good checksum doesn't excuse a body that's cut short" {
+  body = each(sample(), sample_in_version_2(10, [5, 70, 0])).body()
+  for size in 5..body.size { expect refusal(sealed(body[..size])) == :damaged }
+}
+
+test "a name that ends in an impossible place spoils the whole file" {
+  expect refusal(Parts { ..sample(), name_ends: [1, 3, each(2, 3, 7)] }.bytes()) == :damaged
+}
+
+test "a street with an impossible number or name is damaged, and isn't misread" {
+  forgeries = [
+    Parts { ..sample(), profile_numbers: [0, 1, 2] },
+    Parts { ..sample(), closure_numbers: [0, 0, 2] },
+    Parts { ..sample(), bases: [100, 0, 65536 + 31] },
+    Parts { ..sample(), bases: [100, 0, 2000] },  // This falls by 1,000 seconds in a quarter hour.
+    Parts { ..sample(), names: copy "abbcc\n".bytes },
+    Parts { ..sample(), names: concat(["abbcc", [0xff]]) },
+  ]
+  bytes = forgeries[each(0..6)].bytes()
+  expect open(bytes).street_at(0).name == "a"
+  expect open(bytes).street_at(2) fails :damaged
+}
+
+test "an own time that's too large for the format is damaged, and doesn't wrap around" {
+  bytes = sample(own_peak: 65536 + 7).bytes()
+  expect open(bytes).find("bb") fails :damaged
 }
 
 test "a file that breaks the format is damaged, though each of its streets could be made out" {

@@ -3,7 +3,7 @@ import tasks
 import ./allowance { Percent }
 import ./day { Seconds }
 import ./timetable
-import ./samples { Quarter, closed_all_day, flat, flat_but, rush_hour }
+import ./samples { Quarter, closed_all_day, flat, flat_but, resealed, rush_hour, sealed }
 
 fn plain(tolerance: Seconds) -> Terms { Terms { leeway: Leeway { tolerance } } }
 
@@ -58,9 +58,8 @@ test "version 2 adds a byte and a narrow column, even for limits that name no st
   first = pack(sample_streets(), plain(5), 255).bytes
   var second = concat(["STPK", [2, 5, 0], [0], first[7..first.size - 4]])
   second.extend([4, 0, 0, 0, 3, 0b01_101_101, 0b101_1])  // These are four 5s of 3 bits each.
-  second.put_le32(crc.crc32(0, second))
   expect first[4] == 1
-  expect pack(sample_streets(), Terms { ..plain(5), limits: Map() }, 255).bytes == second
+  expect pack(sample_streets(), Terms { ..plain(5), limits: Map() }, 255).bytes == sealed(second)
 }
 
 // Few shapes, so that streets often share one.
@@ -153,9 +152,8 @@ test "any names are found again, and are listed in byte order with their own day
 test "a forged file with a good checksum can't hang the reader" (position: u16, new_byte: u8) {
   terms = Terms { leeway: Leeway { tolerance: 5, percent: each(0, 10) } }
   var bytes = pack(sample_streets(), terms, 255).bytes
-  bytes.truncate(bytes.size - 4)
-  bytes[Int(position) % bytes.size] = new_byte
-  bytes.put_le32(crc.crc32(0, bytes))
+  bytes[Int(position) % (bytes.size - 4)] = new_byte
+  bytes = resealed(bytes)
   tasks.isolated(limits: tasks.Limits { cpu: :total(1s), memory: 1 << 28 }, () => {
     file = opened(bytes) else return
     _ = look_up(file, "Moda")

@@ -1,4 +1,5 @@
-// Days and allowances for the tests of every module.
+// Days, allowances and checksums for the tests of every module.
+import crc
 import random
 import ./allowance { Allowance, Leeway, Percent, Target, no_limit }
 import ./day { Day, Seconds, quarters }
@@ -43,3 +44,12 @@ pub fn allowing(tolerance: Seconds, percent: Percent = 0, limit: Seconds = no_li
 pub fn targets_of(days: [Day], tolerance: Seconds) -> List<Target> {
   days.map(times => Target { times, allowance: allowing(tolerance) })
 }
+
+// A packed file's body, with its checksum added.
+pub fn sealed(take body: List<u8>) -> List<u8> {
+  body.put_le32(crc.crc32(0, body))
+  body
+}
+
+// A packed file that was tampered with, once it has a good checksum again.
+pub fn resealed(bytes: [u8]) -> List<u8> { sealed(copy bytes[..bytes.size - 4]) }

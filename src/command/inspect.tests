@@ -1,6 +1,5 @@
-import crc
 import server/scenarios { CommandResult, read_file_bytes, run_command, write_file }
-import ../samples { closed_all_day, flat, flat_but }
+import ../samples { closed_all_day, flat, flat_but, resealed }
 import ./tables { table_of }
 
 test "unpack prints the stored times, in the order of the names" with scenarios {
@@ -72,9 +71,7 @@ test "unpack and list print nothing from a file whose last street is damaged" wi
   with_packed_city(() => {
     var bytes = read_file_bytes("city.pack") else []
     bytes[bytes.find_bytes("Yasak") else 0] = 0xff
-    bytes.truncate(bytes.size - 4)
-    bytes.put_le32(crc.crc32(0, bytes))
-    write_file("forged.pack", bytes)
+    write_file("forged.pack", resealed(bytes))
     expect run_command("{each("unpack", "list")} forged.pack")
       == error(1, "forged.pack: this file is damaged")
   })
@@ -88,9 +85,7 @@ test "list refuses a file whose times are out of order, though it prints none" w
 
     // The own profile has 96 numbers of 11 bits. This adds 255 seconds to the first.
     bytes[(bytes.find_bytes([96, 0, 0, 0, 11]) else panic("the column is there")) + 5] = 255
-    bytes.truncate(bytes.size - 4)
-    bytes.put_le32(crc.crc32(0, bytes))
-    write_file("forged.pack", bytes)
+    write_file("forged.pack", resealed(bytes))
     expect run_command("list forged.pack") == error(1, "forged.pack: this file is damaged")
   })
 }
