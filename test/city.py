@@ -175,107 +175,140 @@ def run(*arguments):
     return subprocess.check_output([os.environ["PROGRAM"], *arguments], encoding="utf-8")
 
 
-def check_slowed(stored, margins, route, start, percent):
-    """Returns whether the route got a warning."""
-    lines = run("route", "city.pack", "--at", clock(start), "--slower", str(percent), *route)
-    lines = lines.splitlines()
-    wet = slowed(stored, route, percent)
-    end = leave([wet[name] for name in route], start)
-    assert lines[0] == f"Slowed by {percent}%."
-    assert lines[2 + len(route)].endswith(f"arriving at {moment(end)}.")
-    assert end >= leave([stored[name] for name in route], start)
-    near = warning(wet, {name: raised(margins[name], percent) for name in route}, route, start)
-    assert lines[3 + len(route):] == near
-    return bool(near)
+class PackedCity:
+    """Packs the given streets as city.pack, and keeps what was printed and what the file holds."""
+
+    def __init__(self, given, percent, limits):
+        self.given, self.percent, self.limits = given, percent, limits
+        self.report = pack("city", given.items(), percent, limits.items())
+        with open("city.pack", "rb") as packed:
+            data = packed.read()
+        self.stored, self.profiles, self.margins = decode(data, 2 if percent else 1, percent)
+        self.sharers = collections.Counter(
+            profile for profile in self.profiles.values() if profile != "own")
 
 
-def check(rng, given, percent, limits):
-    report = pack("city", given.items(), percent, limits.items())
-    with open("city.pack", "rb") as packed:
-        stored, profiles, margins = decode(packed.read(), 2 if percent else 1, percent)
-    sharers = collections.Counter(profile for profile in profiles.values() if profile != "own")
-    print(*report[-6:], sep="\n")
-
-    assert stored.keys() == given.keys()
-    corrections, worst = [], 0
-    for name, day in given.items():
-        assert corrected(stored[name]) == stored[name], name
-        limit = limits.get(name)
+def check_stored_times(city):
+    assert city.stored.keys() == city.given.keys()
+    for name, day in city.given.items():
+        assert corrected(city.stored[name]) == city.stored[name], name
+        limit = city.limits.get(name)
         slowest = max(time or 0 for time in corrected(day))
-        assert margins[name] == allowance(slowest, percent, limit), name
-        for q, (was, wanted, kept) in enumerate(zip(day, corrected(day), stored[name])):
-            allowed = allowance(wanted, percent, limit)
+        assert city.margins[name] == allowance(slowest, city.percent, limit), name
+        for q, (was, wanted, kept) in enumerate(zip(day, corrected(day), city.stored[name])):
+            allowed = allowance(wanted, city.percent, limit)
             assert kept is None if was is None else abs(kept - wanted) <= allowed, (name, q)
+
+
+def check_report(city):
+    corrections, worst = [], 0
+    for name, day in city.given.items():
+        for q, (was, wanted, kept) in enumerate(zip(day, corrected(day), city.stored[name])):
             worst = max(worst, abs((kept or 0) - (wanted or 0)))
             if was != wanted:
                 corrections.append(f"corrected {name} at {clock(q * 900)[:5]}: {was}s -> {wanted}s")
-    assert corrections and report[:-6] == corrections
-    assert report[-5:] == [
+    assert corrections and city.report[:-6] == corrections
+    assert city.report[-5:] == [
         f"Packed {STREETS:,} streets into {os.path.getsize('city.pack'):,} bytes.",
-        f"  shared profiles:       {len(sharers):,}",
-        f"  streets that share:    {sum(sharers.values()):,}",
-        f"  exceptions:            {STREETS - sum(sharers.values()):,}",
+        f"  shared profiles:       {len(city.sharers):,}",
+        f"  streets that share:    {sum(city.sharers.values()):,}",
+        f"  exceptions:            {STREETS - sum(city.sharers.values()):,}",
         f"  largest error:         {worst}s",
     ]
-    assert run("unpack", "city.pack") == "".join(table_lines(sorted(stored.items())))
-    assert run("list", "city.pack").splitlines() == [
-        "street,profile,margin",
-        *(f"{name},{profiles[name]},{margins[name]}" for name in sorted(stored)),
-    ]
 
-    # At this size the search works on samples and on several cores. Neither may change the file.
-    pack("shuffled", rng.sample(list(given.items()), STREETS), percent, reversed(limits.items()))
-    assert filecmp.cmp("city.pack", "shuffled.pack", shallow=False)
 
-    # A packer that made every street an exception would pass all of the above. This counts only the
-    # most used profiles, since in a large city even the odd streets have twins to share with. A
-    # street with a limit may be held too tightly to share.
-    sharing = sum(count for _, count in sharers.most_common(2 * SHAPES))
-    assert sharing >= 0.988 * STREETS - len(limits)
-    assert min(sharers.values()) >= 2
+def check_sharing(city):
+    """A packer that made every street an exception would pass all the other checks."""
+    # This counts only the most used profiles, since in a large city even the odd streets have twins
+    # to share with. A street with a limit may be held too tightly to share.
+    sharing = sum(count for _, count in city.sharers.most_common(2 * SHAPES))
+    assert sharing >= 0.988 * STREETS - len(city.limits)
+    assert min(city.sharers.values()) >= 2
     assert os.path.getsize("city.pack") * 12 < os.path.getsize("city.csv")
 
+
+def check_row_order(city, rng):
+    """At this size the search uses samples and several cores. Neither may change the file."""
+    rows = rng.sample(list(city.given.items()), STREETS)
+    pack("shuffled", rows, city.percent, reversed(city.limits.items()))
+    assert filecmp.cmp("city.pack", "shuffled.pack", shallow=False)
+
+
+def check_unpack_and_list(city):
+    assert run("unpack", "city.pack") == "".join(table_lines(sorted(city.stored.items())))
+    assert run("list", "city.pack").splitlines() == [
+        "street,profile,margin",
+        *(f"{name},{city.profiles[name]},{city.margins[name]}" for name in sorted(city.stored)),
+    ]
+
+
+def check_comparisons(city, rng):
     for _ in range(3):
-        route, start = rng.sample(list(given), 300), rng.randrange(86400)
+        route, start = rng.sample(list(city.given), 300), rng.randrange(86400)
         totals = run("route", "city.pack", "--at", clock(start), "--compare", "city.csv", *route)
         totals = totals.splitlines()[1 + len(route):]
-        end = arrival([stored[name] for name in route], start)
+        end = arrival([city.stored[name] for name in route], start)
         assert totals[0].endswith(f"arriving at {end}.")
-        near = warning(stored, margins, route, start)
+        near = warning(city.stored, city.margins, route, start)
         assert totals[1:1 + len(near)] == near
-        by_original = totals[1 + len(near)]
-        assert f"arriving at {arrival([given[name] for name in route], start)} (" in by_original
+        original_end = arrival([city.given[name] for name in route], start)
+        assert f"arriving at {original_end} (" in totals[1 + len(near)]
         assert not any("wasn't packed" in line for line in totals)
 
-    # Few streets ever close, so these routes keep to those that do, and reach their second street
-    # at about the time it closes. The last runs for many days.
-    closing, warned = [name for name, day in given.items() if None in day], set()
-    for length in [5] * 60 + [3000]:
-        route = rng.choices(closing, k=length)
-        first, second = stored[route[0]], stored[route[1]]
-        quarter = next(q for q in range(96) if second[q] is None and second[q - 1] is not None)
-        start = (quarter * 900 - (first[quarter - 1] or 0) + rng.randint(-10, 10)) % 86400
-        lines = run("route", "city.pack", "--at", clock(start), *route).splitlines()
-        near = warning(stored, margins, route, start)
-        assert lines[2 + length:] == near
-        warned.add(bool(near))
-    assert warned == {True, False}
 
-    # The same in the rain. These draw on their own, so that they don't change the next city.
-    rain, warned = random.Random(2), set()
-    for length in [5] * 40 + [3000]:
-        route, slower = rain.choices(closing, k=length), rain.randint(1, 100)
-        first, second = stored[route[0]], stored[route[1]]
+def check_route(city, route, start, slower):
+    """The route is dry if `slower` is 0. Returns whether it got a warning."""
+    options = ["--slower", str(slower)] if slower else []
+    lines = run("route", "city.pack", "--at", clock(start), *options, *route).splitlines()
+    if slower:
+        assert lines.pop(0) == f"Slowed by {slower}%."
+    days = slowed(city.stored, route, slower)
+    end = leave([days[name] for name in route], start)
+    assert lines[1 + len(route)].endswith(f"arriving at {moment(end)}.")
+    assert end >= leave([city.stored[name] for name in route], start)
+    near = warning(days, {name: raised(city.margins[name], slower) for name in route}, route, start)
+    assert lines[2 + len(route):] == near
+    return bool(near)
+
+
+def check_near_closings(city, rng, count, draw_slower):
+    """Few streets ever close, so these routes keep to those that do.
+
+    Each reaches its second street at about the time it closes. One more runs for many days.
+    """
+    closing, warned = [name for name, day in city.given.items() if None in day], set()
+    for length in [5] * count + [3000]:
+        route, slower = rng.choices(closing, k=length), draw_slower()
+        first, second = city.stored[route[0]], city.stored[route[1]]
         quarter = next(q for q in range(96) if second[q] is None and second[q - 1] is not None)
         drive = raised(first[quarter - 1] or 0, slower)
-        start = (quarter * 900 - drive + rain.randint(-10, 10)) % 86400
-        warned.add(check_slowed(stored, margins, route, start, slower))
+        start = (quarter * 900 - drive + rng.randint(-10, 10)) % 86400
+        warned.add(check_route(city, route, start, slower))
     assert warned == {True, False}
 
-    # A street that needed correcting falls as steeply as it may, so its raised times have to be cut.
-    for name in [name for name, day in given.items() if corrected(day) != day][:20]:
-        jam = max(range(96), key=lambda q: stored[name][q] or 0)
-        check_slowed(stored, margins, [name], jam * 900 + rain.randrange(900), rain.randint(1, 100))
+
+def check_slowed_jams(city, rng):
+    """A corrected street falls as steeply as it may, so its raised times have to be cut."""
+    for name in [name for name, day in city.given.items() if corrected(day) != day][:20]:
+        jam = max(range(96), key=lambda q: city.stored[name][q] or 0)
+        check_route(city, [name], jam * 900 + rng.randrange(900), rng.randint(1, 100))
+
+
+def check(rng, given, percent, limits):
+    city = PackedCity(given, percent, limits)
+    print(*city.report[-6:], sep="\n")
+    check_stored_times(city)
+    check_report(city)
+    check_sharing(city)
+    check_row_order(city, rng)
+    check_unpack_and_list(city)
+    check_comparisons(city, rng)
+    check_near_closings(city, rng, 60, lambda: 0)
+
+    # The wet routes draw on their own, so that they don't change the next city.
+    rain = random.Random(2)
+    check_near_closings(city, rain, 40, lambda: rain.randint(1, 100))
+    check_slowed_jams(city, rain)
 
 
 rng = random.Random(1)
