@@ -1,8 +1,8 @@
 // The setup for the tests in command/, which run the real main on a simulated machine.
 import server/scenarios { CommandResult, run_command, write_file }
 import ./command/tables {
-  city, closing_streets, district, district_limits, district_options, rainy_limits, rainy_options,
-  rainy_streets, table_of,
+  city, closing_streets, district, district_limits, district_options, night_spreadsheet,
+  rainy_limits, rainy_options, rainy_streets, table_of,
 }
 import ./samples { flat }
 
@@ -54,6 +54,15 @@ pub fn with_rainy_streets(scene: fn()) {
     write_file("t.csv", table_of(rainy_streets()))
     write_file("limits.csv", rainy_limits)
     expect run_command("pack t.csv -o t.pack {rainy_options}").exit_code == 0
+    scene()
+  })
+}
+
+// The same machine, once the night streets have been saved as t.csv and packed as t.pack.
+pub fn with_night_streets(scene: fn()) {
+  with_tool(() => {
+    write_file("t.csv", night_spreadsheet())
+    expect run_command("pack t.csv -o t.pack --profiles 0").exit_code == 0
     scene()
   })
 }

@@ -2,7 +2,7 @@
 import csv
 import server/scenarios { CommandResult, read_file, read_file_bytes, run_command, write_file }
 import ../samples { flat }
-import ./tables { district_limits, table_of }
+import ./tables { district_limits, night_spreadsheet, night_streets, table_of }
 
 // Three streets, of which the one at this position has a name of this many letters.
 fn table_with_long_name(position: Int, letters: Size) -> Text {
@@ -78,6 +78,20 @@ test "a line that isn't a new street is refused, and never passed over" with sce
   })
 }
 
+test "a street's second row is refused in the table and in the limits, even if it's the same"
+    with scenarios {
+  with_night_streets(() => {
+    [_, _, shut, night] = night_streets() else panic("there are four")
+    write_file("twice.csv", table_of([night]) + "\n" + shut.line() + night.line())
+    expect run_command("pack twice.csv -o u.pack")
+      == error(1, "twice.csv: line 5: this street is already on line 2")
+    write_file("limits.csv", "street,seconds\nYasak,3\nGece,0\nGece,0\n")
+    expect run_command("pack t.csv -o u.pack --limits limits.csv")
+      == error(1, "limits.csv: line 4: this street is already on line 3")
+    expect read_file_bytes("u.pack") is none and read_file("t.csv") == night_spreadsheet()
+  })
+}
+
 test "a line that isn't valid CSV is refused, wherever it is in the table or the limits"
     with scenarios {
   (name, kind) = each(
@@ -111,8 +125,6 @@ test "with limits that won't do, nothing is saved and there's no report" with sc
     expect run_command("pack t.csv -o u.pack --limits t.csv")
       == error(1, "t.csv: line 1: expected the header street,seconds")
     expect run_command("pack t.csv -o u.pack --limits x") == error(2, `"x": no such file or folder`)
-    expect run_command("pack t.csv -o ./limits.csv --limits limits.csv")
-      == error(2, "--out would overwrite the limits")
     expect read_file_bytes("u.pack") is none and read_file("limits.csv") == district_limits
   })
 }

@@ -1,6 +1,6 @@
 import server/scenarios { CommandResult, read_file_bytes, run_command, write_file }
 import ../samples { closed_all_day, flat, flat_but, resealed }
-import ./tables { table_of }
+import ./tables { night_streets, table_of }
 
 test "unpack prints the stored times, in the order of the names" with scenarios {
   with_packed_city(() => {
@@ -13,6 +13,19 @@ test "unpack prints the stored times, in the order of the names" with scenarios 
     ])
     expect run_command("unpack city.pack") == CommandResult { stdout }
     expect run_command("unpack city.csv") == error(1, "city.csv: this isn't a packed file")
+  })
+}
+
+test "unpack prints an exception's corrected times exactly" with scenarios {
+  with_night_streets(() => {
+    [jammed, quoted, shut, night] = night_streets() else panic("there are four")
+    stdout = table_of([
+      Street { ..quoted, times: flat_but(60, [(10, 2850), (11, none), (12, none), (13, 150)]) },
+      night,
+      shut,
+      Street { ..jammed, times: flat_but(100, [(0, 1000), (94, 2800), (95, 1900)]) },
+    ])
+    expect run_command("unpack t.pack") == CommandResult { stdout }
   })
 }
 
@@ -74,6 +87,13 @@ test "unpack and list print nothing from a file whose last street is damaged" wi
     write_file("forged.pack", resealed(bytes))
     expect run_command("{each("unpack", "list")} forged.pack")
       == error(1, "forged.pack: this file is damaged")
+  })
+}
+
+test "list refuses a file that only starts like a packed one" with scenarios {
+  with_tool(() => {
+    write_file("cut.pack", concat(["STPK", [1, 5], "not the rest of a packed file"]))
+    expect run_command("list cut.pack") == error(1, "cut.pack: this file is damaged")
   })
 }
 

@@ -1,4 +1,21 @@
 import server/scenarios { main_host, read_file, run_command, write_file }
+import ./tables { city, district_limits, night_spreadsheet }
+
+test "an --out that's the table is refused, and the table is left as it was" with scenarios {
+  (name, text) = each(("city.csv", city()), ("t.csv", night_spreadsheet()))
+  with_night_streets(() => {
+    expect run_command("pack {name} -o ./{name}") == error(2, "--out would overwrite the table")
+    expect read_file(name) == text
+  })
+}
+
+test "an --out that's the limits is refused, and they're left as they were" with scenarios {
+  with_packed_district(() => {
+    expect run_command("pack t.csv -o ./limits.csv --limits limits.csv")
+      == error(2, "--out would overwrite the limits")
+    expect read_file("limits.csv") == district_limits
+  })
+}
 
 test "an --out that would be written directly is refused, and nothing is reported" with scenarios {
   with_tool(() => {

@@ -5,8 +5,8 @@ import server/scenarios {
 }
 import ../samples { flat, flat_but }
 import ./tables {
-  city, closing_streets, district, district_limits, district_options, rainy_limits, rainy_options,
-  rainy_streets, table_of,
+  city, closing_streets, district, district_limits, district_options, night_spreadsheet,
+  rainy_limits, rainy_options, rainy_streets, table_of,
 }
 
 // Flat streets, and some with a bump of each size. Which of those can share depends on the
@@ -42,6 +42,27 @@ test "pack reports its corrections, and then what it packed" with scenarios {
     expect run_command("pack city.csv -o city.pack") == CommandResult { stdout }
     expect read_file_bytes("city.pack")?.size == 443
     expect run_command("pack village.csv -o v").stdout.starts_with("No times needed correcting.\n")
+  })
+}
+
+test "corrections across midnight and before a closure are reported in the table's order"
+    with scenarios {
+  with_tool(() => {
+    write_file("t.csv", night_spreadsheet())
+    stdout = """
+      corrected Şair Nedim at 00:00: 9000s -> 1000s
+      corrected Şair Nedim at 23:30: 9000s -> 2800s
+      corrected Şair Nedim at 23:45: 9000s -> 1900s
+      corrected Ali "Bey", 2 at 02:30: 5000s -> 2850s
+      Corrected 4 times on 2 streets, where entering later meant leaving earlier.
+      Packed 4 streets into 712 bytes.
+        shared profiles:       0
+        streets that share:    0
+        exceptions:            4
+        largest error:         0s
+
+      """
+    expect run_command("pack t.csv -o t.pack --profiles 0") == CommandResult { stdout }
   })
 }
 
@@ -175,7 +196,6 @@ test "pack leaves every file alone when it can't go ahead" with scenarios {
     expect run_command("pack bad.csv -o old")
       == error(1, "bad.csv: line 6: expected a name and 96 times, but found 2 cells")
     expect run_command("pack x -o old") == error(2, `"x": no such file or folder`)
-    expect run_command("pack city.csv -o ./city.csv") == error(2, "--out would overwrite the table")
     expect run_command("pack city.csv -o no/folder").exit_code == 3
     expect read_file("old") == "kept" and read_file("city.csv") == city()
   })

@@ -19,6 +19,23 @@ test "route times each street from the file, and waits at a closure" with scenar
   })
 }
 
+test "route waits out a closure across midnight, but not one that never ends" with scenarios {
+  with_night_streets(() => {
+    stdout = """
+      street          wait  enter         drive  leave
+      Şair Nedim         -  23:20:00     16m40s  23:36:40
+      Gece          38m20s  00:15:00+1d   2m10s  00:17:10+1d
+      Ali "Bey", 2       -  00:17:10+1d   1m00s  00:18:10+1d
+      Total: 58m10s, arriving at 00:18:10+1d.
+
+      """
+    expect run_command(`route t.pack --at 23:20 "Şair Nedim" Gece 'Ali "Bey", 2'`)
+      == CommandResult { stdout }
+    expect run_command("route t.pack --at 08:00 Gece Yasak")
+      == error(1, "t.pack: Yasak is closed all day")
+  })
+}
+
 test "route refuses what it can't time" with scenarios {
   with_packed_city(() => {
     expect run_command("route city.pack --at 09:00 Moda moda")

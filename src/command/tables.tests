@@ -60,3 +60,27 @@ pub fn rainy_streets() -> List<Street> {
 
 pub const rainy_limits = "street,seconds\nBağdat Caddesi,21\n"
 pub const rainy_options = "-t 2 --percent 10 --limits limits.csv --profiles 0"
+
+// Streets with a jam or a closure across midnight, and a name that needs quotes.
+pub fn night_streets() -> List<Street> {
+  [
+    Street { name: "Şair Nedim", times: flat_but(100, [(0, 9000), (94, 9000), (95, 9000)]) },
+    Street {
+      name: `Ali "Bey", 2`,
+      times: flat_but(60, [(10, 5000), (11, none), (12, none), (13, 150)]),
+    },
+    Street { name: "Yasak", times: closed_all_day() },
+    Street {
+      name: "Gece",
+      times: flat_but(30, [(0, none), (1, 130), (92, none), (93, none), (94, none), (95, none)]),
+    },
+  ]
+}
+
+// Those streets as a spreadsheet might save them: with a byte-order mark, CR LF, a blank line and
+// no last line break.
+pub fn night_spreadsheet() -> Text {
+  var lines = table_of(night_streets()).lines().map(line => "{line}")
+  lines.insert(3, "")
+  "\u{feff}" + lines.join("\r\n")
+}
