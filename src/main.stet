@@ -10,9 +10,9 @@ import ./allowance { Leeway, Percent, Terms }
 import ./clock
 import ./corrections
 import ./day { Day, Seconds, in_order }
-import ./itinerary { Itinerary }
+import ./itinerary { Itinerary, Leg }
 import ./limits { Limit, LimitsLayout }
-import ./packfile { PackedFile, Stored, Unreadable }
+import ./packfile { PackedFile, Unreadable }
 import ./packing
 import ./rain
 import ./street_csv { Layout, Reader }
@@ -84,17 +84,8 @@ claim before io.save(path, _, _) { is_replaced_in_one_step(path) }
 claim never uses files except [files.read, io.save]
 
 // A trip that's shown is the one that `route` was asked for, and goes by what the named file holds.
-claim before Itinerary.report(trip, margins) {
-  was_asked_for(trip) and were_stated(margins, trip.names)
-}
-
-claim before Itinerary.comparison(trip, _, _, margins) {
-  was_asked_for(trip) and were_stated(margins, trip.names)
-}
-
-claim before Itinerary.comparison(trip, originals, _, _) {
-  is_comparison_asked_for(trip, originals)
-}
-
-claim before Itinerary.comparison(_, _, leeway, _) { is_stated_leeway(leeway) }
+claim before Itinerary.report(trip) { was_asked_for(trip) }
+claim before Itinerary.comparison(trip, _, _) { was_asked_for(trip) }
+claim before Itinerary.comparison(_, originals, _) { is_comparison_asked_for(originals) }
+claim before Itinerary.comparison(_, _, leeway) { is_stated_leeway(leeway) }
 claim before rain.heading(percent) { is_percent_asked_for(percent) }

@@ -22,23 +22,30 @@ fn route(packed: Path, names: [Text], start: Size, slower: Percent, original: Pa
     last Itinerary.comparison returned report and print(report) returned _
   }
 
-  (streets, leeway) = route_in_packed(packed, names)
-  days = streets.map(street => rain.slowed(street.times, slower))
-  margins = streets.map(street => rain.raised(street.margin, slower))
-  trip = itinerary.plan(names, days, start) catch e { fail never_open(packed, e.name) }
+  (legs, leeway) = route_in_packed(packed, names, slower)
+  trip = itinerary.plan(legs, start) catch e { fail never_open(packed, e.name) }
   if original is some(source) {
     originals = route_in_table(source, names)
-    report = trip.comparison(originals, leeway, margins) catch e { fail never_open(source, e.name) }
+    report = trip.comparison(originals, leeway) catch e { fail never_open(source, e.name) }
     print(report)
   } else {
-    print(rain.heading(slower) + trip.report(margins))
+    print(rain.heading(slower) + trip.report())
   }
 }
 
-// Decodes only the streets that are named. It also returns the file's leeway.
-fn route_in_packed(packed: Path, names: [Text]) -> (List<Stored>, Leeway) {
+// Decodes and slows only the streets that are named. It also returns the file's leeway.
+fn route_in_packed(packed: Path, names: [Text], slower: Percent) -> (List<Leg>, Leeway) {
   with_packed(packed, file => {
-    (names.map(name => file.find(name) else fail no_such_street(packed, name)), file.leeway)
+    legs = names.map(name => {
+      stored = file.find(name) else fail no_such_street(packed, name)
+      Leg {
+        name,
+        times: rain.slowed(stored.times, slower),
+        margin: rain.raised(stored.margin, slower),
+      }
+    })
+
+    (legs, file.leeway)
   })
 }
 
@@ -66,18 +73,42 @@ fn no_such_street(file: Path, name: Str) -> Failure {
   :refused("{file}: no street is named {name}")
 }
 
+// Whether the trip has the streets and the start that were asked for, with what the named file
+// stores for them.
+spec fn was_asked_for(trip: Itinerary) -> Bool {
+  any cli.read<Command>(_, _, _, _, _) returned :route(packed, names, options) {
+    trip.start == options.at.seconds
+      and trip.legs.size == names.size
+      and any io.read(path, _) returned bytes {
+        path == packed.path() and every i in 0..names.size {
+          trip.legs[i].name == names[i] and is_slowed_from(bytes, trip.legs[i], options.slower)
+        }
+      }
+  }
+}
+
+// Whether the leg has the file's times and margin, once slowed. The times are in order both before
+// and after, whoever wrote the file.
+spec fn is_slowed_from(bytes: [u8], leg: Leg, slower: Percent) -> Bool {
+  packing.street_in(bytes, leg.name) is some(stored)
+    and in_order(stored.times)
+    and leg.times == rain.slowed(stored.times, slower)
+    and in_order(leg.times)
+    and leg.margin == rain.raised(stored.margin, slower)
+}
+
 spec fn is_percent_asked_for(percent: Percent) -> Bool {
   any cli.read<Command>(_, _, _, _, _) returned :route(_, _, options) { percent == options.slower }
 }
 
-// Whether the trip is a dry one, and these are the named table's own rows for its streets.
-spec fn is_comparison_asked_for(trip: Itinerary, originals: [Day]) -> Bool {
-  any cli.read<Command>(_, _, _, _, _) returned :route(_, _, options) {
+// Whether the route is a dry one, and these are the named table's own rows for its streets.
+spec fn is_comparison_asked_for(originals: [Day]) -> Bool {
+  any cli.read<Command>(_, _, _, _, _) returned :route(_, names, options) {
     any read_csv<Street, TableLayout>(source, _) returned streets {
       options.slower == 0
         and options.compare is some(file)
         and source == file.path()
-        and are_rows(originals, trip.names, streets)
+        and are_rows(originals, names, streets)
     }
   }
 }
@@ -86,40 +117,8 @@ spec fn is_stated_leeway(leeway: Leeway) -> Bool {
   every io.read(_, _) returned bytes { packing.leeway_in(bytes) == leeway }
 }
 
-spec fn were_stated(margins: [Seconds], names: [Text]) -> Bool {
-  any cli.read<Command>(_, _, _, _, _) returned :route(_, _, options) {
-    margins.size == names.size and every io.read(_, _) returned bytes {
-      every i in 0..names.size {
-        packing.street_in(bytes, names[i]) is some(stored)
-          and margins[i] == rain.raised(stored.margin, options.slower)
-      }
-    }
-  }
-}
-
 spec fn are_rows(days: [Day], names: [Text], streets: [Street]) -> Bool {
   days.size == names.size and every i in 0..names.size {
     any street in streets { street.name == names[i] and street.times == days[i] }
-  }
-}
-
-spec fn was_asked_for(trip: Itinerary) -> Bool {
-  any cli.read<Command>(_, _, _, _, _) returned :route(packed, names, options) {
-    trip.names == names
-      and trip.start == options.at.seconds
-      and were_read(trip.days, names, packed.path(), options.slower)
-  }
-}
-
-// Whether these are the file's days for these names, once slowed. They're in order both before and
-// after, whoever wrote the file.
-spec fn were_read(days: [Day], names: [Text], packed: Path, slower: Percent) -> Bool {
-  days.size == names.size and any io.read(path, _) returned bytes {
-    path == packed and every i in 0..names.size {
-      packing.street_in(bytes, names[i]) is some(stored)
-        and in_order(stored.times)
-        and days[i] == rain.slowed(stored.times, slower)
-        and in_order(days[i])
-    }
   }
 }
