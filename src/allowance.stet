@@ -1,18 +1,29 @@
 // How far a stored time may be from the corrected table.
 import ./day { Day, Seconds, quarters }
 
-// As a u8, an option that's out of range would be told that type's range.
+// This is a range of Int so that a bad --percent or --slower is told "0 to 100". If it were a range
+// of u8, a value such as 300 would be told "0 to 255".
 pub type Percent = Int where 0 <= it <= 100
 
-// What every street of a file is allowed, unless it has a lower limit. The percent's range is
-// checked where it's read, since a `where` here would make parallel.map store its targets twice.
-pub data Leeway { tolerance: Seconds, percent: u8 = 0 }
+// What every street of a file is allowed, unless it has a lower limit.
+//
+// The percent is kept as a plain byte to save memory. Packing makes a Target for every street, and
+// if any of its fields has a range, parallel.map holds them all twice. For a million streets, that
+// takes 920 MB in place of 690 MB.
+pub type Leeway { pub readonly tolerance: Seconds, pub readonly percent: u8 }
 
-// No leeway comes to more than this, so it holds nothing back.
-pub const no_limit = 65535
+// This is the only way to make a Leeway, so its byte is always a Percent's.
+pub fn Leeway.new(tolerance: Seconds, percent: Percent = 0) -> Leeway {
+  claim result.tolerance == tolerance and result.percent == percent
 
-// What one street is allowed.
-pub data Allowance { leeway: Leeway, limit: Seconds = no_limit }
+  Leeway { tolerance, percent: u8(percent) }
+}
+
+// The limit of a street that wasn't given one. No leeway comes to more, so it holds nothing back.
+pub const loosest_limit = 65535
+
+// What one street is allowed. `limit` is the most seconds that any of its times may be off.
+pub data Allowance { leeway: Leeway, limit: Seconds = loosest_limit }
 
 // What a table is packed to. `limits` is by street name, and is none if there was no such file.
 pub data Terms { leeway: Leeway, limits: Map<Text, Seconds>? = none }
@@ -28,7 +39,7 @@ pub fn Terms.allowance_for(self, name: Str) -> Allowance {
     result.limit == 65535
   }
 
-  Allowance { leeway: @leeway, limit: @limits?.get(name) else no_limit }
+  Allowance { leeway: @leeway, limit: @limits?.get(name) else loosest_limit }
 }
 
 // Whether a corrected time may be stored with an error of this many seconds.

@@ -51,6 +51,8 @@ fn choose(profiles: [Profile], target: Target) -> Storage {
   claim (result is :own)
     == every shape in profiles { profile.fit(shape, target.times, target.allowance) is none }
 
+  // Once a profile fits, `allowed` has its limit lowered to just under that profile's worst error.
+  // A later profile then fits only if it's closer, and one that isn't is ruled out quickly.
   var storage = Storage.own, allowed = target.allowance
   for number, shape in profiles {
     invariant allowed.leeway == target.allowance.leeway and allowed.limit <= target.allowance.limit

@@ -48,7 +48,7 @@ fn run(command: Command) {
     :pack(times, options) => pack(
       times.path(),
       options.out.path(),
-      options.leeway(),
+      Leeway(options.tolerance, options.percent),
       options.limits?.path(),
       options.profiles,
     )

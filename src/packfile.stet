@@ -63,7 +63,7 @@ fn outline(body: [u8], version: u8) -> PackedFile? {
 
   names = input.bytes(input.le32()) catch _ { return none }
   file = PackedFile {
-    leeway: Leeway { tolerance, percent: u8(try Percent.of(percent)) },
+    leeway: Leeway(tolerance, try Percent.of(percent)),
     names,
     name_ends: try column.next(edit input),
     bases: try column.next(edit input),

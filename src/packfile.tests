@@ -67,7 +67,7 @@ fn all_streets(bytes: [u8]) -> List<Street> {
 test "streets are found by name, and read as the format says" {
   bytes = sample().bytes()
   file = open(bytes)
-  expect file.leeway == Leeway { tolerance: 5 } and file.street_count() == 3
+  expect file.leeway == Leeway(5) and file.street_count() == 3
   expect file.find("a")?.times == flat_but(50, [(32, 100)])
   expect file.find("bb")?.times == flat_but(7, [(70, 700)])
   expect file.street_at(2) == Street { name: "ccc", times: flat_but(16, [(1, none), (32, 31)]) }
@@ -82,7 +82,7 @@ test "in version 1, every street's margin is the tolerance" {
 test "version 2 adds a percent, and a margin for each street" {
   bytes = sample_in_version_2(100, [0, 65535, 31]).bytes()
   file = open(bytes)
-  expect file.leeway == Leeway { tolerance: 5, percent: 100 }
+  expect file.leeway == Leeway(5, percent: 100)
   expect file.find("a") == Stored { times: flat_but(50, [(32, 100)]), margin: 0 }
   expect file.find("bb") == Stored { times: flat_but(7, [(70, 700)]), margin: 65535 }
   expect file.margin_at(2) == 31

@@ -5,7 +5,7 @@ import ./day { Seconds }
 import ./timetable
 import ./samples { Quarter, closed_all_day, flat, flat_but, resealed, rush_hour, sealed }
 
-fn plain(tolerance: Seconds) -> Terms { Terms { leeway: Leeway { tolerance } } }
+fn plain(tolerance: Seconds) -> Terms { Terms { leeway: Leeway(tolerance) } }
 
 fn sample_streets() -> List<Street> {
   [
@@ -50,7 +50,7 @@ test "reading back notices a file that states another tolerance" {
 test "reading back notices another percent or margin" {
   streets = [Street { name: "a", times: flat(100) }]
   bytes = pack(streets, plain(5), 255).bytes
-  expect read_back(bytes, streets, Terms { leeway: Leeway { tolerance: 5, percent: 1 } }) is none
+  expect read_back(bytes, streets, Terms { leeway: Leeway(5, percent: 1) }) is none
   expect read_back(bytes, streets, Terms { ..plain(5), limits: Map.of_pairs([("a", 4)]) }) is none
 }
 
@@ -100,7 +100,7 @@ test "any table packs, and keeps its closures, order and allowances" (
 ) {
   streets = sketched(sketches)
   terms = each(plain(tolerance), Terms {
-    leeway: Leeway { tolerance, percent: u8(percent) },
+    leeway: Leeway(tolerance, percent),
     limits: limits_of(sketches),
   })
 
@@ -128,10 +128,7 @@ test "the order of any table's rows makes no difference" (sketches: List<Sketch>
   streets = sketched(sketches)
   var shuffled = copy streets, rng = random.new(seed)
   rng.shuffle(edit shuffled)
-  terms = each(plain(5), Terms {
-    leeway: Leeway { tolerance: 1, percent: 8 },
-    limits: limits_of(sketches),
-  })
+  terms = each(plain(5), Terms { leeway: Leeway(1, percent: 8), limits: limits_of(sketches) })
 
   expect pack(shuffled, terms, 255) == pack(streets, terms, 255)
 }
@@ -150,7 +147,7 @@ test "any names are found again, and are listed in byte order with their own day
 }
 
 test "a forged file with a good checksum can't hang the reader" (position: u16, new_byte: u8) {
-  terms = Terms { leeway: Leeway { tolerance: 5, percent: each(0, 10) } }
+  terms = Terms { leeway: Leeway(5, percent: each(0, 10)) }
   var bytes = pack(sample_streets(), terms, 255).bytes
   bytes[Int(position) % (bytes.size - 4)] = new_byte
   bytes = resealed(bytes)

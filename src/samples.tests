@@ -1,7 +1,7 @@
 // Days, allowances and checksums for the tests of every module.
 import crc
 import random
-import ./allowance { Allowance, Leeway, Percent, Target, no_limit }
+import ./allowance { Allowance, Leeway, Percent, Target, loosest_limit }
 import ./day { Day, Seconds, quarters }
 
 pub type Quarter = Int where 0 <= it < quarters
@@ -36,8 +36,12 @@ pub fn rush_hour(usual: Int, peak: Quarter, noise: Int, edit rng: random.Rng) ->
   times
 }
 
-pub fn allowing(tolerance: Seconds, percent: Percent = 0, limit: Seconds = no_limit) -> Allowance {
-  Allowance { leeway: Leeway { tolerance, percent: u8(percent) }, limit }
+pub fn allowing(
+  tolerance: Seconds,
+  percent: Percent = 0,
+  limit: Seconds = loosest_limit,
+) -> Allowance {
+  Allowance { leeway: Leeway(tolerance, percent), limit }
 }
 
 // These days, all held to one tolerance.

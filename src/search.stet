@@ -25,15 +25,15 @@ type Slack = Int where 1 <= it <= 3
 data Candidate { shape: Profile, sharers: Size }
 
 // The same targets in the same order always give the same profiles.
-pub fn find_profiles(targets: [Target], limit: Size) -> List<Profile> {
-  claim result.size <= limit
+pub fn find_profiles(targets: [Target], max_profiles: Size) -> List<Profile> {
+  claim result.size <= max_profiles
 
   // Once these are shuffled, the first of them are a fair sample.
   var waiting = List.filled_by(targets.size, street => street), rng = random.new(1)
   rng.shuffle(edit waiting)
 
   var profiles = List<Profile>(), is_dead_end = List.filled(targets.size, false)
-  while profiles.size < limit {
+  while profiles.size < max_profiles {
     sample = waiting.first_items(sample_size)
     untried = sample.filter(street => not is_dead_end[street])
     seeds = untried.first_items(seeds_per_round)

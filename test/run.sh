@@ -62,7 +62,7 @@ expect_text err '--out is where the report is printed'
 # Throwing both away is a way to check a table.
 "$PROGRAM" pack times.csv -o /dev/null > /dev/null
 
-# These 300 pairs of twins each have their own shape, so only the limit on profiles holds them back.
+# These 300 pairs of twins each have their own shape, so only --profiles holds them back.
 {
   head -n 1 times.csv
   awk 'BEGIN {

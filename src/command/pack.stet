@@ -17,12 +17,6 @@ PackOptions is cli.Cli {
   profiles as "--profiles N"
 }
 
-fn PackOptions.leeway(self) -> Leeway {
-  claim result.tolerance == @tolerance and result.percent == @percent
-
-  Leeway { tolerance: @tolerance, percent: u8(@percent) }
-}
-
 fn pack(source: Path, out: Path, leeway: Leeway, limits_file: Path?, max_profiles: Size) {
   // Nothing is saved until the corrections have been printed, and only what was packed is saved.
   claim before io.save(_, _, _) {
@@ -63,17 +57,15 @@ spec fn is_packed_as_asked(path: Path, bytes: [u8]) -> Bool {
 }
 
 spec fn stores_as_asked(bytes: [u8], streets: [Street], options: PackOptions) -> Bool {
+  leeway = Leeway(options.tolerance, options.percent)
   if options.limits is some(file) {
     any read_csv<Limit, LimitsLayout>(source, layout) returned rows {
       source == file.path()
         and layout == LimitsLayout(streets)
         and street_csv.names_differ<LimitsLayout>(rows)
-        and packing.stores(bytes, streets, Terms {
-          leeway: options.leeway(),
-          limits: limits.by_name(rows),
-        })
+        and packing.stores(bytes, streets, Terms { leeway, limits: limits.by_name(rows) })
     }
   } else {
-    packing.stores(bytes, streets, Terms { leeway: options.leeway() })
+    packing.stores(bytes, streets, Terms { leeway })
   }
 }
