@@ -161,7 +161,7 @@ pub spec fn is_no_slower(quick: Day, slow: Day) -> Bool {
 }
 
 // A courier who comes no earlier, on a day that's no quicker, doesn't leave first.
-pub proof fn slower_never_leaves_earlier(quick: Day, slow: Day, early: Int, late: Int) {
+proof fn slower_never_leaves_earlier(quick: Day, slow: Day, early: Int, late: Int) {
   require in_order(quick), is_no_slower(quick, slow), 0 <= early <= late
   claim if cross(quick, early) is some(first) and cross(slow, late) is some(second) {
     first.leave <= second.leave
@@ -225,37 +225,54 @@ pub proof fn later_start_never_ends_earlier(route: [Day], early: Int, late: Int)
     every i in 0..route.size { first[i].leave <= second[i].leave }
   }
 
-  if cross_all(route, early) returns first and cross_all(route, late) returns second {
-    prove every i in 0..route.size { first[i].leave <= second[i].leave } by {
-      stays_behind(route, first, second, early, late, i)
+  slower_route_never_ends_earlier(route, route, early, late)
+}
+
+// Whether each street of the first route is in order, and no slower than the second route's.
+pub spec fn are_no_slower(quick: [Day], slow: [Day]) -> Bool {
+  quick.size == slow.size
+    and every i in 0..quick.size { in_order(quick[i]) and is_no_slower(quick[i], slow[i]) }
+}
+
+// A courier who sets off no earlier, on streets that are no quicker, leaves none of them first.
+pub proof fn slower_route_never_ends_earlier(quick: [Day], slow: [Day], early: Int, late: Int) {
+  require are_no_slower(quick, slow), 0 <= early <= late
+  claim if cross_all(quick, early) returns first and cross_all(slow, late) returns second {
+    every i in 0..quick.size { first[i].leave <= second[i].leave }
+  }
+
+  if cross_all(quick, early) returns first and cross_all(slow, late) returns second {
+    prove every i in 0..quick.size { first[i].leave <= second[i].leave } by {
+      stays_behind(quick, slow, first, second, early, late, i)
     }
   }
 }
 
 // Whoever leaves one street no earlier also reaches the next one no earlier.
 proof fn stays_behind(
-  route: [Day],
+  quick: [Day],
+  slow: [Day],
   first: [Crossing],
   second: [Crossing],
   early: Int,
   late: Int,
   position: Int,
 ) {
-  require route.all(street => in_order(street)), 0 <= early <= late, 0 <= position < route.size
-  require is_timing(first, route, early), is_timing(second, route, late)
+  require are_no_slower(quick, slow), 0 <= early <= late, 0 <= position < quick.size
+  require is_timing(first, quick, early), is_timing(second, slow, late)
   decreases position
   claim first[position].leave <= second[position].leave
 
-  if position == 0 {
-    later_never_leaves_earlier(route[0], early, late)
-  } else {
-    stays_behind(route, first, second, early, late, position - 1)
-    later_never_leaves_earlier(
-      route[position],
-      first[position - 1].leave,
-      second[position - 1].leave,
-    )
+  if position > 0 {
+    stays_behind(quick, slow, first, second, early, late, position - 1)
   }
+
+  slower_never_leaves_earlier(
+    quick[position],
+    slow[position],
+    first[position].arrive,
+    second[position].arrive,
+  )
 }
 
 // A courier who trusts the file waits exactly as long as the table says, and is never out by more

@@ -1,6 +1,6 @@
 // How much longer a street takes in the rain.
 import ./allowance { Percent }
-import ./crossing { Crossing, cross_all, is_no_slower, is_timing }
+import ./crossing { cross_all, is_no_slower }
 import ./day { Day, Seconds, in_order, quarters, wait_between }
 import ./profile { is_within }
 import ./reckoning { closes_within, first_too_near, was_packed_from, windows }
@@ -67,40 +67,10 @@ pub proof fn never_ends_earlier(wet: [Day], dry: [Day], percent: Percent, start:
     every i in 0..dry.size { first[i].leave <= second[i].leave }
   }
 
-  if cross_all(dry, start) returns first and cross_all(wet, start) returns second {
-    prove every i in 0..dry.size { first[i].leave <= second[i].leave } by {
-      stays_behind(wet, dry, percent, first, second, start, i)
-    }
-  }
-}
-
-// The wet courier reaches each street no earlier, and finds it no quicker.
-proof fn stays_behind(
-  wet: [Day],
-  dry: [Day],
-  percent: Percent,
-  first: [Crossing],
-  second: [Crossing],
-  start: Int,
-  position: Int,
-) {
-  require are_slowed(wet, dry, percent)
-  require is_timing(first, dry, start), is_timing(second, wet, start), 0 <= position < dry.size
-  decreases position
-  claim first[position].leave <= second[position].leave
-
-  if position > 0 {
-    stays_behind(wet, dry, percent, first, second, start, position - 1)
-  }
-
   // A cut never goes below the dry time, since waiting couldn't beat that.
-  prove is_no_slower(dry[position], wet[position])
-  crossing.slower_never_leaves_earlier(
-    dry[position],
-    wet[position],
-    first[position].arrive,
-    second[position].arrive,
-  )
+  prove every i in 0..dry.size { is_no_slower(dry[i], wet[i]) }
+
+  crossing.slower_route_never_ends_earlier(dry, wet, start, start)
 }
 
 // If the corrected table is slowed too, a route by it ends between the two slowed reckonings. With
