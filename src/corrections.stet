@@ -43,13 +43,8 @@ pub spec fn full_report(streets: [Street]) -> [u8] {
 }
 
 pub fn of_day(given: Day) -> List<Correction> {
-  claim result.map(change => change.quarter) == changed_quarters(given)
-
   // Every change is listed, and nothing else is.
-  claim every q in 0..quarters {
-    day.corrected(given)[q] == given[q] or any change in result { change.quarter == q }
-  }
-
+  claim result.map(change => change.quarter) == changed_quarters(given)
   claim every change in result {
     0 <= change.quarter < quarters
       and change.was != change.now

@@ -1,6 +1,6 @@
 // Times a street or a route from any second. Times count seconds from the midnight before setting
 // off, so they go on past 24:00.
-import ./day { Day, in_order, quarter_seconds, quarters, wait_between }
+import ./day { Day, day_seconds, in_order, quarter_seconds, quarters, wait_between }
 import ./profile { is_within }
 
 // A courier who finds the street closed waits, and so enters after arriving.
@@ -65,8 +65,8 @@ pub fn cross(street: Day, arrive: Int) -> Crossing? {
   to = next_open(street, from + 1) else panic("it opens again tomorrow")
   enter = max(arrive, from * quarter_seconds)
   leave = between(
-    exit(street, from),
-    exit(street, to),
+    exit_on_any_day(street, from),
+    exit_on_any_day(street, to),
     enter - from * quarter_seconds,
     (to - from) * quarter_seconds,
   )
@@ -76,8 +76,8 @@ pub fn cross(street: Day, arrive: Int) -> Crossing? {
 // Here and below, quarters go on counting into the following days.
 fn is_open(street: Day, quarter: Int) -> Bool { street[quarter % quarters] is not none }
 
-fn exit(street: Day, quarter: Int) -> Int {
-  quarter * quarter_seconds + Int(street[quarter % quarters] else panic("the quarter is open"))
+fn exit_on_any_day(street: Day, quarter: Int) -> Int {
+  quarter / quarters * day_seconds + day.exit(street, quarter % quarters)
 }
 
 fn next_open(street: Day, from: Int) -> Int? {
@@ -323,7 +323,7 @@ proof fn exits_rise(street: Day, early: Int, late: Int) {
   claim exact_exit(street, early) <= exact_exit(street, late)
 }
 
-// These two are `exit` and `between` with no limit on the size of their numbers.
+// These two are `exit_on_any_day` and `between` with no limit on the size of their numbers.
 spec fn exact_exit(street: Day, quarter: Int) -> Int {
   quarter * 900 + Int(street[quarter.floor_mod(96)] else 0)
 }

@@ -81,7 +81,7 @@ spec fn is_best(given: Day, q: Int, time: Seconds?) -> Bool {
 }
 
 // When an entry at the start of an open quarter leaves the street.
-fn exit(day: Day, q: Int) -> Int {
+pub fn exit(day: Day, q: Int) -> Int {
   require 0 <= q < quarters, day[q] is not none
 
   q * quarter_seconds + Int(day[q] else panic("the quarter is open"))
