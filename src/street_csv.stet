@@ -37,7 +37,8 @@ pub fn Mistake.message(self) -> Text {
   "line {@line}: {what}"
 }
 
-pub fn parse_seconds(cell: Str) -> Seconds? { Seconds.of(try cell.parse_digits(10)) }
+// This is inline because the table calls it for every cell.
+pub inline fn parse_seconds(cell: Str) -> Seconds? { Seconds.of(try cell.parse_digits(10)) }
 
 pub spec fn names_differ<L: Layout>(rows: [L.Row]) -> Bool {
   every i in 0..rows.size {
