@@ -23,6 +23,7 @@ These are the rules that neither SPEC.md nor README.md gives.
 
 ### Packing
 - A street is an exception only if none of the file's profiles fits it, at any base. Otherwise it gets the one with the smallest worst error in seconds, of the bases that are tried. Those favor errors that cancel out over the day, so another base may be a little closer.
+- The same table, limits and options give the same file, whatever the order of the rows in either.
 - An `--out` is refused with 2 if it can't be looked up, as in a loop of links, or if it's a link to an existing file that a save may not follow, such as /proc/self/fd/3. /dev/stderr and /dev/fd/N are refused even if they're open on /dev/null, but /dev/null itself may take both the file and the report. Any other `--out` that can't be saved exits with 3, and is left as it was.
 - If only the closing summary can't be printed, `pack` exits with 3 though the file was saved.
 
