@@ -161,7 +161,7 @@ pub spec fn is_no_slower(quick: Day, slow: Day) -> Bool {
 }
 
 // A courier who comes no earlier, on a day that's no quicker, doesn't leave first.
-proof fn slower_never_leaves_earlier(quick: Day, slow: Day, early: Int, late: Int) {
+pub proof fn slower_never_leaves_earlier(quick: Day, slow: Day, early: Int, late: Int) {
   require in_order(quick), is_no_slower(quick, slow), 0 <= early <= late
   claim if cross(quick, early) is some(first) and cross(slow, late) is some(second) {
     first.leave <= second.leave
