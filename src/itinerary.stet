@@ -23,9 +23,17 @@ pub type Itinerary {
 
 pub data ClosedAllDay { name: Text }
 
-fn days_of(legs: [Leg]) -> List<Day> { legs.map(leg => leg.times) }
+fn days_of(legs: [Leg]) -> List<Day> {
+  claim result.size == legs.size and every i in 0..legs.size { result[i] == legs[i].times }
 
-fn margins_of(legs: [Leg]) -> List<Seconds> { legs.map(leg => leg.margin) }
+  legs.map(leg => leg.times)
+}
+
+fn margins_of(legs: [Leg]) -> List<Seconds> {
+  claim result.size == legs.size and every i in 0..legs.size { result[i] == legs[i].margin }
+
+  legs.map(leg => leg.margin)
+}
 
 pub fn plan(take legs: List<Leg>, start: Size) -> Itinerary {
   claim if succeeds { result.legs == old legs and result.start == start }
@@ -40,6 +48,9 @@ pub fn plan(take legs: List<Leg>, start: Size) -> Itinerary {
 
 // Times the legs by these days, which may be a table's and not their own.
 fn cross_legs(legs: [Leg], days: [Day], start: Size) -> List<Crossing> {
+  claim if succeeds { crossing.is_timing(result, days, start) }
+  claim fails == any times in days { crossing.never_opens(times) }
+
   crossing.cross_all(days, start) catch closed {
     fail ClosedAllDay { name: legs[closed.position].name }
   }
